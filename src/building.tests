@@ -1,0 +1,37 @@
+import ./samples { suite }
+
+fn refusal_after(spoil: fn(edit Description)) -> Refusal? {
+  var parts = suite()
+  spoil(edit parts)
+  _ = Building(parts) catch e { return e }
+  none
+}
+
+test "a description that makes no sense is refused, with the reason" {
+  expect refusal_after(_ => {}) is none
+  expect refusal_after(parts => parts.rooms.push("lab"))
+    == :invalid("there is already a place named lab")
+  expect refusal_after(parts => parts.rooms.push("outside"))
+    == :invalid("there is already a place named outside")
+  expect refusal_after(parts => parts.fans[0].name = "door")
+    == :invalid("two openings or fans are named door")
+  expect refusal_after(parts => parts.fans[2].to = "roof")
+    == :invalid("exhaust leads to roof, which isn't a room")
+  expect refusal_after(parts => parts.openings[0].from = "lab")
+    == :invalid("door leads from lab to itself")
+  expect refusal_after(parts => parts.openings[2].is_open = true)
+    == :invalid("window can't be open, as it has no open_coefficient")
+}
+
+test "a building can be as large as the limits, and no larger" {
+  var parts = suite()
+  for i in parts.rooms.size..max_rooms { parts.rooms.push("room-{i}") }
+  for i in parts.openings.size + parts.fans.size..max_links {
+    parts.fans.push(Fan { name: "fan-{i}", from: "outside", to: "lab", flow: 1.0 })
+  }
+
+  _ = Building(parts)
+  expect Building(Description { ..parts, rooms: parts.rooms + ["extra"] }) fails :too_large(_)
+  parts.fans.push(Fan { name: "extra", from: "outside", to: "lab", flow: 1.0 })
+  expect Building(parts) fails :too_large(_)
+}

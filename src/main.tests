@@ -1,0 +1,75 @@
+// These tests run the real main on a simulated network and clock.
+import json
+import server/scenarios { checkpoint, send_sigterm, write_bytes }
+import ./protocol { Create, Done, Goodbye, Refused, Reply, Request, Target }
+import ./samples { suite }
+
+with scenarios
+
+fn with_server(scene: fn()) {
+  scenarios.run(main, settings: ["--listen", "127.0.0.1:8090"], scene)
+}
+
+// Sends text on the named connection, which stays open, and returns what arrives within a second.
+fn send(connection: Str, text: Str) -> Text {
+  write_bytes(connection, text, 1s).bytes().utf8_lossy()
+}
+
+// Sends the requests all at once, and returns the replies.
+fn call(connection: Str, requests: [Request]) -> List<Reply> {
+  text = send(connection, requests.map(request => json.encode(request) + "\n").join(""))
+  text.lines().map(line => json.decode_strict<Reply>(line))
+}
+
+fn create(id: Int, scenario: Str) -> Request { :create(Create { id, scenario, building: suite() }) }
+fn describe(id: Int, scenario: Str) -> Request { :describe(Target { id, scenario }) }
+
+test "a scenario is described as it was created, and only to its own connection" {
+  with_server(() => {
+    expect call("ann", [create(1, "base")]) is [:ok(Done { id: 1, revision: some(1) })]
+    expect call("ann", [create(2, "base")]) is [:error(Refused { id: 2, code: "exists", .. })]
+    expect call("ann", [describe(3, "base")]) is [:scenario(found)] and found.building == suite()
+    expect call("bob", [describe(4, "base")]) is [:error(Refused { id: 4, code: "not_found", .. })]
+  })
+}
+
+test "a bad field is refused by name, and the connection carries on" {
+  with_server(() => {
+    for (fields, message) in [
+      (`"coefficient":0`, "coefficient"),
+      (`"coefficient":1e999`, "coefficient"),
+      (`"coefficient":"NaN"`, "coefficient"),
+      (`"coefficient":1,"exponent":2`, "exponent"),
+      (`"coefficient":1,"requierd":"forward"`, "requierd"),
+    ] {
+      reply = send(
+        "ann",
+        `{"id":7,"op":"create","scenario":"s","building":{"rooms":["a"],"openings":[`
+          + `{"name":"gap","from":"a","to":"outside",`
+          + fields
+          + "}]}}\n",
+      )
+      expect reply.starts_with(`{"type":"error","id":7,"code":"invalid"`)
+      expect reply.contains(message)
+    }
+  })
+}
+
+test "a line that isn't a request closes the connection, and later lines aren't run" {
+  with_server(() => {
+    reply = write_bytes("ann", "hello\n{json.encode(create(1, "base"))}\n", 1s)
+    expect reply.bytes() == `{"type":"goodbye","reason":"not_a_request"}` + "\n"
+    expect reply.is_closed()
+  })
+}
+
+test "a shutdown doesn't wait for an idle client" {
+  with_server(() => {
+    _ = call("ann", [create(1, "base")])
+    since = checkpoint()
+    send_sigterm()
+    expect since.exit_codes() == [0]
+    expect checkpoint().at - since.at < 1000
+    expect call("ann", []) is [:goodbye(Goodbye { reason: "shutting_down" })]
+  })
+}

@@ -1,0 +1,40 @@
+// The messages on the wire, each of which is a line of JSON. README.md describes them.
+import json { Json }
+import ./building { Description, Name }
+import ./refusal { Refusal }
+
+// The client gives each request an id, which every reply to it repeats.
+pub type CallId = Int
+
+pub type Request = create(Create) | describe(Target)
+pub Request is Json { tag = :member("op") }
+
+pub data Create { id: CallId, scenario: Name, building: Description }
+pub data Target { id: CallId, scenario: Name }
+
+pub type Reply = ok(Done) | scenario(Described) | error(Refused) | goodbye(Goodbye)
+pub Reply is Json { tag = :member("type") }
+
+pub data Done { id: CallId, revision: Int? = none }
+pub data Described { id: CallId, scenario: Name, revision: Int, building: Description }
+pub data Refused { id: CallId, code: Text, message: Text }
+pub data Goodbye { reason: Text }
+
+data AnyRequest is Json { id: CallId }
+
+// Returns none if the line isn't a request at all, so that there's no id to reply to.
+pub fn id_of(line: [u8]) -> CallId? { json.try_decode<AnyRequest>(try line.utf8())?.id }
+
+// Unknown fields are refused, since a misspelled `required` would let a bad door pass.
+pub fn parse(line: [u8]) -> Request fails Refusal {
+  json.decode_strict<Request>(line, accepts_non_finite: false) catch e {
+    fail Refusal.invalid("{e}")
+  }
+}
+
+pub fn refused(id: CallId, refusal: Refusal) -> Reply {
+  (code, message) = refusal.code_and_message()
+  :error(Refused { id, code, message })
+}
+
+pub fn Reply.line(self) -> Text { json.encode(self) + "\n" }

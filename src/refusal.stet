@@ -1,0 +1,15 @@
+// Why a request was refused. Each case holds a message for a person to read.
+pub type Refusal =
+  | invalid(Text)    // The request is malformed, or its building doesn't make sense.
+  | not_found(Text)  // It names something that doesn't exist.
+  | exists(Text)     // It would create something whose name is taken.
+  | too_large(Text)  // It's over a limit on size.
+
+pub fn Refusal.code_and_message(self) -> (Str, Str) {
+  match self {
+    :invalid(message) => ("invalid", message)
+    :not_found(message) => ("not_found", message)
+    :exists(message) => ("exists", message)
+    :too_large(message) => ("too_large", message)
+  }
+}

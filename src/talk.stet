@@ -1,0 +1,63 @@
+// Handles one connection: it reads each request, carries it out, and sends the reply.
+import net
+import tasks
+import server/listener
+import ./building { Building }
+import ./protocol { Described, Done, Goodbye, Reply, Request }
+import ./workspace { Workspace }
+
+const max_line_size = 16 << 20  // The largest building takes about half of this.
+
+pub const options: listener.Options = listener.Options {
+  read_timeout: 60s,
+  shutdown_timeout: 4s,
+  files_per_connection: 0,
+  memory_per_connection: 16 << 20,
+  limits: tasks.Limits { cpu: :per_slice(10s), memory: 1 << 30 },
+}
+
+pub fn handle_connection(edit connection: listener.Connection) {
+  var workspace = Workspace()
+  loop {
+    connection.mark_idle()  // A shutdown doesn't wait for a connection that is between requests.
+    line = connection.read_line(max_line_size)
+
+    // The client may be speaking some other protocol, so its later lines mustn't be run.
+    id = protocol.id_of(line) else return connection.send(goodbye("not_a_request"))
+    reply = respond(edit workspace, protocol.parse(line)) catch e { protocol.refused(id, e) }
+    connection.send(reply.line())
+  }
+}
+
+fn respond(edit workspace: Workspace, take request: Request) -> Reply {
+  match take request {
+    :create(call) => {
+      revision = workspace.create(call.scenario, Building(call.building))
+      :ok(Done { id: call.id, revision })
+    }
+    :describe(call) => {
+      scenario = workspace.get(call.scenario)
+      :scenario(Described {
+        id: call.id,
+        scenario: call.scenario,
+        revision: scenario.revision,
+        building: scenario.building.parts.value,
+      })
+    }
+  }
+}
+
+fn goodbye(reason: Str) -> Text { Reply.goodbye(Goodbye { reason }).line() }
+
+// The listener calls this whenever a connection ends, unless handle_connection returned normally.
+pub fn send_goodbye(socket: net.Conn, reason: listener.EndReason) {
+  word = match reason {
+    :full => "full"
+    :idle => "idle"
+    :too_long => "too_long"
+    :draining => "shutting_down"
+    :stopped(_) | :closed | :aborted => return
+  }
+
+  _ = Net.write(socket, goodbye(word))
+}
