@@ -33,6 +33,22 @@ test "a scenario is described as it was created, and only to its own connection"
   })
 }
 
+test "changing a fork leaves its parent and its sibling as they were" {
+  with_server(() => {
+    _ = call("ann", [create(1, "base")])
+    _ = send("ann", `{"id":2,"op":"fork","scenario":"a","parent":"base"}` + "\n")
+    _ = send("ann", `{"id":3,"op":"fork","scenario":"b","parent":"base"}` + "\n")
+    before = call("ann", [describe(4, "base"), describe(5, "b")])
+
+    expect send("ann", `{"id":6,"op":"change","scenario":"a","changes":[{"open":"door"}]}` + "\n")
+      == `{"type":"ok","id":6,"revision":4}` + "\n"
+    expect call("ann", [describe(7, "a")]) is [:scenario(a)] and a.building.openings[0].is_open
+    expect send("ann", `{"id":8,"op":"release","scenario":"a"}` + "\n")
+      == `{"type":"ok","id":8}` + "\n"
+    expect call("ann", [describe(4, "base"), describe(5, "b")]) == before
+  })
+}
+
 test "a bad field is refused by name, and the connection carries on" {
   with_server(() => {
     for (fields, message) in [

@@ -1,22 +1,33 @@
 // The messages on the wire, each of which is a line of JSON. README.md describes them.
 import json { Json }
 import ./building { Description, Name }
+import ./changes { Change }
 import ./refusal { Refusal }
 
 // The client gives each request an id, which every reply to it repeats.
 pub type CallId = Int
 
-pub type Request = create(Create) | describe(Target)
+pub type Request = create(Create) | fork(Fork) | change(Edit) | describe(Target) | release(Target)
 pub Request is Json { tag = :member("op") }
 
 pub data Create { id: CallId, scenario: Name, building: Description }
+pub data Fork { id: CallId, scenario: Name, parent: Name, changes: List<Change> = [] }
+pub data Edit { id: CallId, scenario: Name, changes: List<Change> }
 pub data Target { id: CallId, scenario: Name }
 
 pub type Reply = ok(Done) | scenario(Described) | error(Refused) | goodbye(Goodbye)
 pub Reply is Json { tag = :member("type") }
 
 pub data Done { id: CallId, revision: Int? = none }
-pub data Described { id: CallId, scenario: Name, revision: Int, building: Description }
+
+pub data Described {
+  id: CallId,
+  scenario: Name,
+  revision: Int,
+  parent: Name?,
+  building: Description,
+}
+
 pub data Refused { id: CallId, code: Text, message: Text }
 pub data Goodbye { reason: Text }
 

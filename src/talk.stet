@@ -35,12 +35,25 @@ fn respond(edit workspace: Workspace, take request: Request) -> Reply {
       revision = workspace.create(call.scenario, Building(call.building))
       :ok(Done { id: call.id, revision })
     }
+    :fork(call) => {
+      revision = workspace.fork(call.scenario, call.parent, call.changes)
+      :ok(Done { id: call.id, revision })
+    }
+    :change(call) => {
+      revision = workspace.change(call.scenario, call.changes)
+      :ok(Done { id: call.id, revision })
+    }
+    :release(call) => {
+      workspace.release(call.scenario)
+      :ok(Done { id: call.id })
+    }
     :describe(call) => {
       scenario = workspace.get(call.scenario)
       :scenario(Described {
         id: call.id,
         scenario: call.scenario,
         revision: scenario.revision,
+        parent: scenario.parent,
         building: scenario.building.parts.value,
       })
     }

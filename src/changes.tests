@@ -1,0 +1,58 @@
+import ./samples { suite }
+
+fn suite_after(changes: [Change]) -> Description { applied(Building(suite()), changes).parts.value }
+
+test "doors open and close, and fans stop and start" {
+  var expected = suite()
+  expected.openings[0].is_open = true
+  expected.fans[2].is_running = false
+  expect suite_after([:open("door"), :stop("exhaust")]) == expected
+  expect suite_after([:open("door"), :stop("exhaust"), :close("door"), :start("exhaust")])
+    == suite()
+}
+
+test "a put replaces what has its name, and otherwise adds" {
+  window = Opening { name: "window", from: "outside", to: "lab", coefficient: 9.0 }
+  hatch = Opening { name: "hatch", from: "lab", to: "store", coefficient: 2.0 }
+  exhaust = Fan { name: "exhaust", from: "lab", to: "outside", flow: 500.0 }
+  hood = Fan { name: "hood", from: "store", to: "outside", flow: 50.0 }
+  expect suite_after([
+    :put_opening(window),
+    :put_opening(hatch),
+    :put_fan(exhaust),
+    :put_fan(hood),
+    :add_room("store"),
+  ])
+    == Description {
+      rooms: ["corridor", "lab", "store"],
+      openings: [suite().openings[0], suite().openings[1], window, hatch],
+      fans: [suite().fans[0], suite().fans[1], exhaust, hood],
+    }
+}
+
+test "a room can be removed only along with what leads to it" {
+  expect suite_after([:remove_room("corridor")]) fails :invalid(_)
+  expect suite_after([
+    :remove_room("corridor"),
+    :remove_opening("door"),
+    :remove_opening("lobby"),
+    :remove_fan("corridor-supply"),
+  ])
+    == Description {
+      rooms: ["lab"],
+      openings: [suite().openings[2]],
+      fans: [suite().fans[1], suite().fans[2]],
+    }
+}
+
+test "a change to the wrong kind of thing is refused" {
+  expect suite_after([:open("exhaust")]) fails :not_found(_)
+  expect suite_after([:stop("door")]) fails :not_found(_)
+  expect suite_after([:remove_room("outside")]) fails :not_found(_)
+  expect suite_after([:close("window")]) fails :invalid(_)
+}
+
+test "a request can have as many changes as the limit, and no more" {
+  _ = suite_after(List.filled(max_changes, Change.stop("exhaust")))
+  expect suite_after(List.filled(max_changes + 1, Change.stop("exhaust"))) fails :too_large(_)
+}
