@@ -12,7 +12,7 @@ fn is_name(text: Str) -> Bool { 1 <= text.size <= 64 and text.bytes.all(byte => 
 
 pub type Coefficient = F64 where 0.001 <= it <= 100_000.0, "must be 0.001 to 100000"
 pub type Exponent = F64 where 0.5 <= it <= 1.0, "must be 0.5 to 1"
-pub type FanFlow = F64 where 0.0 <= it <= 100_000.0, "must be 0 to 100000"
+pub type FanFlow = F64 where it == 0.0 or 0.001 <= it <= 100_000.0, "must be 0, or 0.001 to 100000"
 pub type StallPressure = F64 where 1.0 <= it <= 100_000.0, "must be 1 to 100000"
 
 // Forward is from an opening's `from` to its `to`.

@@ -1,4 +1,5 @@
 // Buildings that several modules' tests use.
+import random
 import ./building { Description, Fan, Opening }
 
 // Air is blown into a corridor, and drawn through a door into a laboratory and out by its exhaust.
@@ -24,4 +25,48 @@ pub fn suite() -> Description {
       Fan { name: "exhaust", from: "lab", to: "outside", flow: 420.0 },
     ],
   }
+}
+
+// A tangle of cracks, doors and fans of very different sizes. Every room has a path to the outside.
+pub fn tangle(edit rng: random.Rng, room_count: Size) -> Description {
+  var parts = Description { rooms: [] }, places: List<Text> = ["outside"]
+  for i in 0..room_count {
+    room = "room-{i}"
+    for j in 0..rng.between(1, 3) {
+      parts.openings.push(Opening {
+        name: "opening-{i}-{j}",
+        from: room,
+        to: places[rng.below(places.size)],
+        coefficient: 10.0.pow(2.0 * rng.float()),
+        exponent: [0.5, 0.5, 0.65, 1.0][rng.below(4)],
+        open_coefficient: 500.0 + 3000.0 * rng.float(),
+        is_open: rng.chance(0.2),
+        required: if rng.chance(0.3) {
+          :forward
+        } else if rng.chance(0.3) {
+          :backward
+        } else {
+          none
+        },
+      })
+    }
+
+    for j in 0..rng.below(3) {
+      other = if rng.chance(0.8) { "outside" } else { places[rng.below(places.size)] }
+      is_supply = rng.chance(0.5)
+      parts.fans.push(Fan {
+        name: "fan-{i}-{j}",
+        from: if is_supply { other } else { room },
+        to: if is_supply { room } else { other },
+        flow: 100.0 * rng.float() + 1.0,
+        stall_pressure: if rng.chance(0.3) { 50.0 + 500.0 * rng.float() } else { none },
+        is_running: rng.chance(0.8),
+      })
+    }
+
+    parts.rooms.push(room)
+    places.push(room)
+  }
+
+  parts
 }

@@ -1,0 +1,102 @@
+// Adjusts room pressures, a step at a time, toward those at which the airflows balance.
+import graph { UnionFind }
+import ./building { Building, Name, outside }
+import ./law { Law }
+import ./linear { Edge, Plan }
+
+// Node 0 is the outside, and the rooms follow in order.
+data Link { from: Size, to: Size, law: Law }
+
+pub type Solver {
+  rooms: List<Name>,
+  links: List<Link>,  // The openings in order, and then the fans.
+
+  // Nodes that affect each other's pressure form a group, and the first is the anchor of them all.
+  // An anchor stays at 0 Pa, since in a group that's sealed off only differences mean anything.
+  anchors: List<Size>,
+  plan: Plan,
+}
+
+pub type Estimate {
+  pressures: List<F64>,           // By node.
+  pub readonly flows: List<F64>,  // By link, at those pressures.
+  surpluses: List<F64>,           // By node, the air that enters less the air that leaves.
+  wanted_flows: List<F64>,        // By link, the balanced flows that the last step aimed for.
+}
+
+pub fn Solver.new(building: Building) -> Solver {
+  parts = building.parts.value
+  var nodes = Map<Text, Size>(), links = List<Link>()
+  nodes[outside] = 0
+  for i, room in parts.rooms { nodes[room] = i + 1 }
+  for opening in parts.openings {
+    links.push(Link {
+      from: nodes[opening.from],
+      to: nodes[opening.to],
+      law: law.of_opening(opening),
+    })
+  }
+
+  for fan in parts.fans {
+    links.push(Link { from: nodes[fan.from], to: nodes[fan.to], law: law.of_fan(fan) })
+  }
+
+  anchors = find_anchors(nodes.size, links)
+  is_held = List.filled_by(nodes.size, node => anchors[node] == node)
+  edges = links.filter(conducts).map(link => Edge { from: link.from, to: link.to })
+  Solver { rooms: parts.rooms, links, anchors, plan: Plan(is_held, edges) }
+}
+
+fn conducts(link: Link) -> Bool { link.law is not :constant(_) }
+
+fn find_anchors(node_count: Size, links: [Link]) -> List<Size> {
+  var groups = UnionFind(), firsts = Map<Size, Size>(), anchors = List<Size>()
+  for link in links {
+    if conducts(link) { _ = groups.union(link.from, link.to) }
+  }
+
+  for node, group in groups.labels(node_count) { anchors.push(firsts.get_or_insert(group, node)) }
+  anchors
+}
+
+// A room that isn't in `known` starts at 0 Pa.
+pub fn Solver.start(self, known: Map<Name, F64>) -> Estimate {
+  var given: List<F64> = [0.0]
+  for room in @rooms { given.push(known.get(room) else 0.0) }
+  var first = @estimate(List.filled_by(given.size, node => given[node] - given[@anchors[node]]), [])
+  first.wanted_flows = first.flows
+  first
+}
+
+// Treats each link's law as a straight line, and moves to the pressures that would then balance.
+pub fn Solver.step(self, last: Estimate) -> Estimate {
+  var slopes = List<F64>(), conductances = List<F64>()
+  for i, link in @links {
+    slopes.push(link.law.slope(drop_along(link, last.pressures), last.wanted_flows[i]))
+    if conducts(link) { conductances.push(slopes[i]) }
+  }
+
+  rises = @plan.solve(conductances, last.surpluses)
+  @estimate(
+    List.filled_by(rises.size, node => last.pressures[node] + rises[node]),
+    List.filled_by(@links.size, i => last.flows[i] + slopes[i] * drop_along(@links[i], rises)),
+  )
+}
+
+fn drop_along(link: Link, pressures: [F64]) -> F64 { pressures[link.from] - pressures[link.to] }
+
+fn Solver.estimate(self, take pressures: List<F64>, take wanted_flows: List<F64>) -> Estimate {
+  flows = @links.map(link => link.law.flow(drop_along(link, pressures)))
+  var surpluses = List.filled(pressures.size, 0.0)
+  for i, link in @links {
+    surpluses[link.from] -= flows[i]
+    surpluses[link.to] += flows[i]
+  }
+
+  Estimate { pressures, flows, surpluses, wanted_flows }
+}
+
+pub fn Estimate.room_pressures(self) -> [F64] { @pressures[1..] }
+
+// The gaps between the air that enters and leaves each room, added up over all the rooms.
+pub fn Estimate.imbalance(self) -> F64 { @surpluses[1..].sum(surplus => surplus.abs()) }
