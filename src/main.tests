@@ -1,7 +1,7 @@
 // These tests run the real main on a simulated network and clock.
 import json
 import server/scenarios { checkpoint, send_sigterm, write_bytes }
-import ./protocol { Create, Done, Goodbye, Refused, Reply, Request, Target }
+import ./protocol { Create, Done, Goodbye, Refused, Reply, Request, Solve, Target }
 import ./samples { suite }
 
 with scenarios
@@ -23,6 +23,7 @@ fn call(connection: Str, requests: [Request]) -> List<Reply> {
 
 fn create(id: Int, scenario: Str) -> Request { :create(Create { id, scenario, building: suite() }) }
 fn describe(id: Int, scenario: Str) -> Request { :describe(Target { id, scenario }) }
+fn solve(id: Int, scenario: Str) -> Request { :solve(Solve { id, scenario }) }
 
 test "a scenario is described as it was created, and only to its own connection" {
   with_server(() => {
@@ -30,6 +31,30 @@ test "a scenario is described as it was created, and only to its own connection"
     expect call("ann", [create(2, "base")]) is [:error(Refused { id: 2, code: "exists", .. })]
     expect call("ann", [describe(3, "base")]) is [:scenario(found)] and found.building == suite()
     expect call("bob", [describe(4, "base")]) is [:error(Refused { id: 4, code: "not_found", .. })]
+  })
+}
+
+test "a solve streams its progress, and then sends its result" {
+  with_server(() => {
+    replies = call("ann", [create(1, "base"), solve(2, "base")])
+    [:ok(_), .., :result(solved)] = replies else panic("there's no result")
+    expect solved.id == 2 and solved.report.value.verdict is :passed
+    expect replies.size == solved.iterations + 3
+    for i, reply in replies[1..replies.size - 1] {
+      expect reply is :progress(progress) and progress.id == 2 and progress.iteration == i
+    }
+  })
+}
+
+test "a solve that runs out of iterations has no flows to be mistaken for an answer" {
+  with_server(() => {
+    _ = call("ann", [create(1, "base")])
+    request = `{"id":2,"op":"solve","scenario":"base","tolerance":1e-06,"max_iterations":0}`
+    expect send("ann", request + "\n").lines() == [
+      `{"type":"progress","id":2,"iteration":0,"imbalance":310}`,
+      `{"type":"result","id":2,"scenario":"base","revision":1,"iterations":0,"imbalance":310,`
+        + `"verdict":"not_converged"}`,
+    ]
   })
 }
 

@@ -1,24 +1,61 @@
 // The messages on the wire, each of which is a line of JSON. README.md describes them.
+import format { Flat }
 import json { Json }
 import ./building { Description, Name }
 import ./changes { Change }
 import ./refusal { Refusal }
+import ./report { Report }
+import ./solution { Tolerance }
+import ./solve { IterationLimit }
 
 // The client gives each request an id, which every reply to it repeats.
 pub type CallId = Int
 
-pub type Request = create(Create) | fork(Fork) | change(Edit) | describe(Target) | release(Target)
+pub type Request =
+  | create(Create)
+  | fork(Fork)
+  | change(Edit)
+  | solve(Solve)
+  | describe(Target)
+  | release(Target)
+
 pub Request is Json { tag = :member("op") }
 
 pub data Create { id: CallId, scenario: Name, building: Description }
 pub data Fork { id: CallId, scenario: Name, parent: Name, changes: List<Change> = [] }
 pub data Edit { id: CallId, scenario: Name, changes: List<Change> }
+
+pub data Solve {
+  id: CallId,
+  scenario: Name,
+  tolerance: Tolerance = 0.001,
+  max_iterations: IterationLimit = 50,
+}
+
 pub data Target { id: CallId, scenario: Name }
 
-pub type Reply = ok(Done) | scenario(Described) | error(Refused) | goodbye(Goodbye)
+pub type Reply =
+  | ok(Done)
+  | progress(Progress)
+  | result(Solved)
+  | scenario(Described)
+  | error(Refused)
+  | goodbye(Goodbye)
+
 pub Reply is Json { tag = :member("type") }
 
 pub data Done { id: CallId, revision: Int? = none }
+
+pub data Progress { id: CallId, iteration: Int, imbalance: F64 }
+
+pub data Solved {
+  id: CallId,
+  scenario: Name,
+  revision: Int,
+  iterations: Int,
+  imbalance: F64,
+  report: Flat<Report>,
+}
 
 pub data Described {
   id: CallId,

@@ -83,7 +83,7 @@ pub fn Solution.check(
   Solution { tolerance, rooms, flows }
 }
 
-spec fn covers(solution: Solution, building: Building) -> Bool {
+pub spec fn covers(solution: Solution, building: Building) -> Bool {
   parts = building.parts.value
   solution.rooms.size == parts.rooms.size
     and solution.flows.size == parts.openings.size + parts.fans.size

@@ -59,6 +59,23 @@ fn find_anchors(node_count: Size, links: [Link]) -> List<Size> {
   anchors
 }
 
+// Returns the rooms of each sealed group whose fans don't match. No pressures can balance those.
+pub fn Solver.rooms_that_cannot_balance(self, tolerance: F64) -> List<Name> {
+  var surpluses = List.filled(@anchors.size, 0.0), rooms = List<Name>()
+  for link in @links {
+    :constant(flow) = link.law else continue
+    surpluses[@anchors[link.from]] -= flow
+    surpluses[@anchors[link.to]] += flow
+  }
+
+  for i, room in @rooms {
+    anchor = @anchors[i + 1]
+    if anchor != 0 and surpluses[anchor].abs() > tolerance { rooms.push(room) }
+  }
+
+  rooms
+}
+
 // A room that isn't in `known` starts at 0 Pa.
 pub fn Solver.start(self, known: Map<Name, F64>) -> Estimate {
   var given: List<F64> = [0.0]

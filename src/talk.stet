@@ -1,9 +1,12 @@
 // Handles one connection: it reads each request, carries it out, and sends the reply.
+import format { Flat }
 import net
 import tasks
 import server/listener
 import ./building { Building }
-import ./protocol { Described, Done, Goodbye, Reply, Request }
+import ./protocol { Described, Done, Goodbye, Progress, Reply, Request, Solved }
+import ./refusal { Refusal }
+import ./solve { Problem, solve }
 import ./workspace { Workspace }
 
 const max_line_size = 16 << 20  // The largest building takes about half of this.
@@ -24,12 +27,19 @@ pub fn handle_connection(edit connection: listener.Connection) {
 
     // The client may be speaking some other protocol, so its later lines mustn't be run.
     id = protocol.id_of(line) else return connection.send(goodbye("not_a_request"))
-    reply = respond(edit workspace, protocol.parse(line)) catch e { protocol.refused(id, e) }
+    reply = respond(edit connection, edit workspace, protocol.parse(line)) catch Refusal(e) {
+      protocol.refused(id, e)
+    }
+
     connection.send(reply.line())
   }
 }
 
-fn respond(edit workspace: Workspace, take request: Request) -> Reply {
+fn respond(
+  edit connection: listener.Connection,
+  edit workspace: Workspace,
+  take request: Request,
+) -> Reply {
   match take request {
     :create(call) => {
       revision = workspace.create(call.scenario, Building(call.building))
@@ -42,6 +52,28 @@ fn respond(edit workspace: Workspace, take request: Request) -> Reply {
     :change(call) => {
       revision = workspace.change(call.scenario, call.changes)
       :ok(Done { id: call.id, revision })
+    }
+    :solve(call) => {
+      scenario = workspace.get(call.scenario)
+      problem = Problem {
+        building: scenario.building,
+        tolerance: call.tolerance,
+        max_iterations: call.max_iterations,
+      }
+
+      outcome = solve(problem, (iteration, imbalance) => {
+        connection.send(Reply.progress(Progress { id: call.id, iteration, imbalance }).line())
+        connection.flush()
+      }) else fail listener.EndReason.aborted
+
+      :result(Solved {
+        id: call.id,
+        scenario: call.scenario,
+        revision: scenario.revision,
+        iterations: outcome.iterations,
+        imbalance: outcome.imbalance,
+        report: Flat(outcome.report),
+      })
     }
     :release(call) => {
       workspace.release(call.scenario)

@@ -1,0 +1,48 @@
+// Runs the solver on a building until it converges or gives up, and says how that ended.
+import cores
+import ./building { Building }
+import ./report { Report }
+import ./solution { Solution, Tolerance }
+import ./solver { Estimate, Solver }
+
+pub type IterationLimit = Int where 0 <= it <= 200, "must be 0 to 200"
+
+pub data Problem { building: Building, tolerance: Tolerance, max_iterations: IterationLimit }
+pub data Outcome { iterations: Int, imbalance: F64, report: Report }
+
+// Calls `on_progress` with the imbalance at the start, which is iteration 0, and after each step.
+// The work is done on helper threads. Returns none if the task is canceled.
+pub fn solve<E>(problem: Problem, on_progress: fn(Int, F64) fails E) -> Outcome? {
+  solver = try cores.compute(() => Frozen.of(Solver(problem.building)))
+  var estimate = try cores.compute(() => solver.start(Map()))
+  var iterations = 0
+  loop {
+    imbalance = estimate.imbalance()
+    on_progress(iterations, imbalance)
+    if try cores.compute(() => conclusion(problem, solver, estimate, iterations)) is some(report) {
+      return Outcome { iterations, imbalance, report }
+    }
+
+    estimate = try cores.compute(() => solver.step(estimate))
+    iterations += 1
+  }
+}
+
+// Returns none if the solver should take another step.
+fn conclusion(problem: Problem, solver: Solver, estimate: Estimate, iterations: Int) -> Report? {
+  // What's judged is the whole of this building, at the tolerance that was asked for.
+  claim if result?.solution is some(found) {
+    found.tolerance == problem.tolerance and solution.covers(found, problem.building)
+  }
+
+  Problem { building, tolerance, max_iterations } = problem
+  if estimate.imbalance() <= F64(tolerance)
+      and Solution.check(building, estimate.room_pressures(), estimate.flows, tolerance)
+        is some(found) {
+    return report.judge(found)
+  }
+
+  sealed_rooms = solver.rooms_that_cannot_balance(F64(tolerance))
+  if not sealed_rooms.is_empty() { return report.sealed(sealed_rooms) }
+  if iterations >= max_iterations { report.not_converged() } else { none }
+}

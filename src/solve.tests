@@ -1,0 +1,80 @@
+import json
+import random
+import ./building { Fan }
+import ./changes { applied, Change }
+import ./samples { suite, tangle }
+
+fn problem_of(building: Building) -> Problem {
+  Problem { building, tolerance: 0.001, max_iterations: 50 }
+}
+
+fn outcome_of(problem: Problem) -> Outcome {
+  solve(problem, (_, _) => {}) else panic("it wasn't canceled")
+}
+
+fn suite_report(changes: [Change]) -> Report {
+  outcome_of(problem_of(applied(Building(suite()), changes))).report
+}
+
+test "the suite passes, with the pressures and flows that were worked out by hand" {
+  // 30 * 9^0.5 = 90, 20 * (9 + 16)^0.5 = 100 and 5 * 16^0.5 = 20.
+  passed = suite_report([])
+  found = passed.solution else panic("it converged")
+  expect passed.verdict is :passed
+  expect found.rooms.map(room => room.pressure.to_fixed(2)) == ["9.00", "-16.00"]
+  expect found.flows.map(flow => F64(flow.rate).to_fixed(1)).join(" ")
+    == "100.0 90.0 20.0 190.0 300.0 420.0"
+}
+
+test "the suite passes with its door open, and fails when its exhaust stops" {
+  expect suite_report([:open("door")]).verdict is :passed
+  outage = suite_report([:stop("exhaust")])
+  expect outage.verdict is :failed and outage.reversed == ["door"]
+}
+
+test "a door into a dead end is stagnant" {
+  dead_end = suite_report([:stop("exhaust"), :stop("lab-supply"), :remove_opening("window")])
+  expect dead_end.verdict is :failed and dead_end.stagnant == ["door"]
+}
+
+test "a sealed room is named, unless its fans match" {
+  sealing = [Change.remove_opening("door"), Change.remove_opening("window")]
+  sealed = suite_report(sealing)
+  expect sealed.verdict is :sealed and sealed.sealed_rooms == ["lab"]
+
+  matching = Fan { name: "exhaust", from: "lab", to: "outside", flow: 300.0 }
+  expect suite_report([sealing[0], sealing[1], :put_fan(matching)]).verdict is :passed
+}
+
+test "it gives up after exactly the iterations allowed" {
+  limit: IterationLimit = each(0, 1, 2)
+  var seen = List<Int>()
+  problem = Problem { ..problem_of(Building(suite())), max_iterations: limit }
+  outcome = solve(problem, (iteration, _) => seen.push(iteration)) else panic("it wasn't canceled")
+  expect outcome.report.verdict is :not_converged and outcome.iterations == limit
+  expect seen == List.filled_by(limit + 1, i => i)
+}
+
+test "a rough answer's rates are all within its tolerance of a fine one's" (seed: u32) {
+  var rng = random.new(seed)
+  problem = problem_of(Building(tangle(edit rng, rng.between(0, 30))))
+  fine = outcome_of(problem).report.solution else panic("it didn't converge")
+  rough = outcome_of(Problem { ..problem, tolerance: 20 }).report.solution
+    else panic("it didn't converge")
+  for i, flow in rough.flows {
+    expect (flow.rate - fine.flows[i].rate).abs() <= rough.tolerance + fine.tolerance
+  }
+}
+
+test "absurd buildings end in a report that can be sent" (seed: u32) {
+  var rng = random.new(seed)
+  var parts = tangle(edit rng, rng.between(1, 12))
+  parts.openings = parts.openings.filter(_ => rng.chance(0.9))
+  for edit opening in parts.openings { opening.coefficient = [0.001, 100_000.0][rng.below(2)] }
+  for edit fan in parts.fans { fan.flow = [0.0, 0.001, 100_000.0][rng.below(3)] }
+
+  outcome = outcome_of(problem_of(Building(parts)))
+  expect outcome.imbalance.is_finite()
+  expect json.decode_strict<Report>(json.encode(outcome.report), accepts_non_finite: false)
+    == outcome.report
+}
