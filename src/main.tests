@@ -1,7 +1,8 @@
 // These tests run the real main on a simulated network and clock.
 import json
 import server/scenarios { checkpoint, send_sigterm, write_bytes }
-import ./protocol { Create, Done, Goodbye, Refused, Reply, Request, Solve, Target }
+import ./changes { Change }
+import ./protocol { Create, Done, Fork, Goodbye, Refused, Reply, Request, Solve, Solved, Target }
 import ./samples { suite }
 
 with scenarios
@@ -24,6 +25,18 @@ fn call(connection: Str, requests: [Request]) -> List<Reply> {
 fn create(id: Int, scenario: Str) -> Request { :create(Create { id, scenario, building: suite() }) }
 fn describe(id: Int, scenario: Str) -> Request { :describe(Target { id, scenario }) }
 fn solve(id: Int, scenario: Str) -> Request { :solve(Solve { id, scenario }) }
+
+fn fork(id: Int, scenario: Str, parent: Str, changes: List<Change>) -> Request {
+  :fork(Fork { id, scenario, parent, changes })
+}
+
+fn result_of(id: Int, replies: [Reply]) -> Solved {
+  for reply in replies {
+    if reply is :result(solved) and solved.id == id { return solved }
+  }
+
+  panic("call {id} has no result")
+}
 
 test "a scenario is described as it was created, and only to its own connection" {
   with_server(() => {
@@ -55,6 +68,22 @@ test "a solve that runs out of iterations has no flows to be mistaken for an ans
       `{"type":"result","id":2,"scenario":"base","revision":1,"iterations":0,"imbalance":310,`
         + `"verdict":"not_converged"}`,
     ]
+  })
+}
+
+test "a fork starts from its parent's solution, once there is one" {
+  with_server(() => {
+    _ = call("ann", [create(1, "base"), fork(2, "twin", "base", [])])
+    _ = call("ann", [:solve(Solve { id: 3, scenario: "base", max_iterations: 1 })])
+    expect result_of(4, call("ann", [solve(4, "base")])).started_from is none
+
+    twin = result_of(5, call("ann", [solve(5, "twin")]))
+    expect twin.started_from == "base" and twin.iterations == 0
+
+    // The parent's pass is only a starting point.
+    outage =
+      result_of(7, call("ann", [fork(6, "outage", "base", [:stop("exhaust")]), solve(7, "outage")]))
+    expect outage.started_from == "base" and outage.report.value.reversed == ["door"]
   })
 }
 

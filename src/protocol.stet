@@ -52,6 +52,7 @@ pub data Solved {
   id: CallId,
   scenario: Name,
   revision: Int,
+  started_from: Name?,
   iterations: Int,
   imbalance: F64,
   report: Flat<Report>,

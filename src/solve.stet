@@ -1,20 +1,26 @@
 // Runs the solver on a building until it converges or gives up, and says how that ended.
 import cores
-import ./building { Building }
+import ./building { Building, Name }
 import ./report { Report }
-import ./solution { Solution, Tolerance }
+import ./solution { Room, Solution, Tolerance }
 import ./solver { Estimate, Solver }
 
 pub type IterationLimit = Int where 0 <= it <= 200, "must be 0 to 200"
 
-pub data Problem { building: Building, tolerance: Tolerance, max_iterations: IterationLimit }
+pub data Problem {
+  building: Building,
+  start: Frozen<List<Room>>? = none,
+  tolerance: Tolerance,
+  max_iterations: IterationLimit,
+}
+
 pub data Outcome { iterations: Int, imbalance: F64, report: Report }
 
 // Calls `on_progress` with the imbalance at the start, which is iteration 0, and after each step.
 // The work is done on helper threads. Returns none if the task is canceled.
 pub fn solve<E>(problem: Problem, on_progress: fn(Int, F64) fails E) -> Outcome? {
   solver = try cores.compute(() => Frozen.of(Solver(problem.building)))
-  var estimate = try cores.compute(() => solver.start(Map()))
+  var estimate = try cores.compute(() => solver.start(starting_pressures(problem)))
   var iterations = 0
   loop {
     imbalance = estimate.imbalance()
@@ -28,6 +34,11 @@ pub fn solve<E>(problem: Problem, on_progress: fn(Int, F64) fails E) -> Outcome?
   }
 }
 
+fn starting_pressures(problem: Problem) -> Map<Name, F64> {
+  rooms = problem.start else return Map()
+  Map.of(rooms.value, room => (room.name, room.pressure))
+}
+
 // Returns none if the solver should take another step.
 fn conclusion(problem: Problem, solver: Solver, estimate: Estimate, iterations: Int) -> Report? {
   // What's judged is the whole of this building, at the tolerance that was asked for.
@@ -35,7 +46,7 @@ fn conclusion(problem: Problem, solver: Solver, estimate: Estimate, iterations: 
     found.tolerance == problem.tolerance and solution.covers(found, problem.building)
   }
 
-  Problem { building, tolerance, max_iterations } = problem
+  Problem { building, tolerance, max_iterations, .. } = problem
   if estimate.imbalance() <= F64(tolerance)
       and Solution.check(building, estimate.room_pressures(), estimate.flows, tolerance)
         is some(found) {

@@ -37,6 +37,21 @@ test "a door into a dead end is stagnant" {
   expect dead_end.verdict is :failed and dead_end.stagnant == ["door"]
 }
 
+test "a start from other pressures changes the work, and not the verdict" {
+  base = problem_of(Building(suite()))
+  start = Frozen.of((outcome_of(base).report.solution else panic("it converged")).rooms)
+  expect outcome_of(Problem { ..base, start }).iterations == 0
+
+  nudge = Fan { name: "exhaust", from: "lab", to: "outside", flow: 425.0 }
+  nudged = problem_of(applied(base.building, [:put_fan(nudge)]))
+  expect outcome_of(Problem { ..nudged, start }).iterations < outcome_of(nudged).iterations
+
+  // The door's flow dwindles from the required side, which mustn't be taken for a pass.
+  stops = [Change.stop("exhaust"), Change.stop("lab-supply"), Change.stop("corridor-supply")]
+  still = Problem { ..problem_of(applied(base.building, stops)), start }
+  expect outcome_of(still).report.stagnant == ["door"]
+}
+
 test "a sealed room is named, unless its fans match" {
   sealing = [Change.remove_opening("door"), Change.remove_opening("window")]
   sealed = suite_report(sealing)

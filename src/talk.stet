@@ -7,7 +7,7 @@ import ./building { Building }
 import ./protocol { Described, Done, Goodbye, Progress, Reply, Request, Solved }
 import ./refusal { Refusal }
 import ./solve { Problem, solve }
-import ./workspace { Workspace }
+import ./workspace { LastSolution, Workspace }
 
 const max_line_size = 16 << 20  // The largest building takes about half of this.
 
@@ -54,9 +54,11 @@ fn respond(
       :ok(Done { id: call.id, revision })
     }
     :solve(call) => {
-      scenario = workspace.get(call.scenario)
+      scenario = copy workspace.get(call.scenario)
+      start = workspace.start_for(call.scenario)
       problem = Problem {
         building: scenario.building,
+        start: start?.rooms,
         tolerance: call.tolerance,
         max_iterations: call.max_iterations,
       }
@@ -66,10 +68,18 @@ fn respond(
         connection.flush()
       }) else fail listener.EndReason.aborted
 
+      if outcome.report.solution is some(found) {
+        workspace.keep_solution(call.scenario, LastSolution {
+          revision: scenario.revision,
+          rooms: Frozen.of(found.rooms),
+        })
+      }
+
       :result(Solved {
         id: call.id,
         scenario: call.scenario,
         revision: scenario.revision,
+        started_from: start?.scenario,
         iterations: outcome.iterations,
         imbalance: outcome.imbalance,
         report: Flat(outcome.report),

@@ -2,9 +2,16 @@
 import ./building { Building, Name }
 import ./changes { applied, Change }
 import ./refusal { Refusal }
+import ./solution { Room }
 
 // A fork has its own building, so nothing that happens to its parent afterward affects it.
-pub data Scenario { building: Building, revision: Int, parent: Name? = none }
+pub data Scenario { building: Building, revision: Int, parent: Name?, solved: LastSolution? }
+
+// The pressures that a solve converged on. They're only ever used as a place to start the next.
+pub data LastSolution { revision: Int, rooms: Frozen<List<Room>> }
+
+// Where a solve starts, and which scenario that came from.
+pub data Start { scenario: Name, rooms: Frozen<List<Room>> }
 
 pub type Workspace {
   pub readonly scenarios: Map<Name, Scenario> = Map(),
@@ -34,7 +41,7 @@ pub fn Workspace.create(edit self, name: Name, building: Building) -> Int fails 
   claim if fails { identical(self, old self) }
 
   @check_is_unused(name)
-  @put_version(name, building, parent: none)
+  @put_version(name, building, parent: none, solved: none)
 }
 
 // Returns the fork's revision.
@@ -45,7 +52,7 @@ pub fn Workspace.fork(edit self, name: Name, parent: Name, changes: [Change]) ->
 
   @check_is_unused(name)
   building = applied(@get(parent).building, changes)
-  @put_version(name, building, parent)
+  @put_version(name, building, parent, solved: none)
 }
 
 // Returns the scenario's new revision.
@@ -59,7 +66,7 @@ pub fn Workspace.change(edit self, name: Name, changes: [Change]) -> Int fails R
 
   scenario = @get(name)
   building = applied(scenario.building, changes)
-  @put_version(name, building, scenario.parent)
+  @put_version(name, building, scenario.parent, scenario.solved)
 }
 
 // The scenario's forks stay, and its parent becomes theirs.
@@ -77,14 +84,51 @@ pub fn Workspace.release(edit self, name: Name) fails Refusal {
   }
 }
 
+// Prefers the scenario's own solution if it's up to date, then that of its nearest ancestor that
+// has one, and then its own from before a change.
+pub fn Workspace.start_for(self, name: Name) -> Start? fails Refusal {
+  scenario = @get(name)
+  own = scenario.solved.map(solved => Start { scenario: name, rooms: solved.rooms })
+  if scenario.solved?.revision == scenario.revision { return own }
+
+  var next = scenario.parent
+  while next is some(ancestor) {
+    if @scenarios[ancestor].solved is some(solved) {
+      return Start { scenario: ancestor, rooms: solved.rooms }
+    }
+
+    next = @scenarios[ancestor].parent
+  }
+
+  own
+}
+
+// Does nothing if the scenario was changed or released while it was being solved.
+pub fn Workspace.keep_solution(edit self, name: Name, take solved: LastSolution) {
+  claim differs_only_in(name, old self, self)
+  claim identical(@scenarios.get(name)?.building, (old @scenarios).get(name)?.building)
+  claim if (old @scenarios).get(name)?.revision != (old solved).revision {
+    identical(self, old self)
+  }
+
+  edit scenario = @scenarios.get(name) else return
+  if scenario.revision == solved.revision { scenario.solved = solved }
+}
+
 fn Workspace.check_is_unused(self, name: Name) {
   if @scenarios.has(name) {
     fail Refusal.exists("there is already a scenario named {name}")
   }
 }
 
-fn Workspace.put_version(edit self, name: Name, building: Building, parent: Name?) -> Int {
+fn Workspace.put_version(
+  edit self,
+  name: Name,
+  building: Building,
+  parent: Name?,
+  solved: LastSolution?,
+) -> Int {
   @last_revision += 1
-  @scenarios[name] = Scenario { building, revision: @last_revision, parent }
+  @scenarios[name] = Scenario { building, revision: @last_revision, parent, solved }
   @last_revision
 }

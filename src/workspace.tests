@@ -28,3 +28,33 @@ test "a released scenario's forks pass to its parent, and not to the next user o
   workspace.release("base")
   expect workspace.get("both").parent is none
 }
+
+fn Workspace.pretend_to_solve(edit self, name: Name) {
+  @keep_solution(name, LastSolution {
+    revision: @get(name).revision,
+    rooms: Frozen.of(List<Room>()),
+  })
+}
+
+fn Workspace.source_for(self, name: Name) -> Name? { @start_for(name)?.scenario }
+
+test "a solve starts from the nearest solution, and never from a sibling's or a fork's" {
+  var workspace = family()
+  workspace.pretend_to_solve("outage")
+  expect workspace.source_for("base") is none and workspace.source_for("both") is none
+
+  for name in ["base", "propped", "both"] {
+    workspace.pretend_to_solve(name)
+    expect workspace.source_for("both") == name
+  }
+}
+
+test "after a change, a parent's solution comes before the scenario's own old one" {
+  var workspace = family()
+  workspace.pretend_to_solve("outage")
+  _ = workspace.change("outage", [:start("exhaust")])
+  expect workspace.source_for("outage") == "outage"
+
+  workspace.pretend_to_solve("base")
+  expect workspace.source_for("outage") == "base"
+}
