@@ -1,8 +1,11 @@
 // These tests run the real main on a simulated network and clock.
 import json
+import tasks
 import server/scenarios { checkpoint, send_sigterm, write_bytes }
 import ./changes { Change }
-import ./protocol { Create, Done, Fork, Goodbye, Refused, Reply, Request, Solve, Solved, Target }
+import ./protocol {
+  Create, Done, Edit, Fork, Goodbye, Refused, Reply, Request, Solve, Solved, Target,
+}
 import ./samples { suite }
 
 with scenarios
@@ -84,6 +87,36 @@ test "a fork starts from its parent's solution, once there is one" {
     outage =
       result_of(7, call("ann", [fork(6, "outage", "base", [:stop("exhaust")]), solve(7, "outage")]))
     expect outage.started_from == "base" and outage.report.value.reversed == ["door"]
+  })
+}
+
+// `simulate` runs this many times, with the server's tasks in different orders.
+test "solves and changes at the same time each get the answer for their own building" {
+  with_server(() => {
+    conversations = simulate(only: [], () => tasks.map(["ann", "bob"], client => call(client, [
+      create(1, "base"),
+      fork(2, "a", "base", []),
+      fork(3, "b", "base", [:open("door")]),
+      solve(4, "a"),
+      :change(Edit { id: 5, scenario: "a", changes: [:stop("exhaust")] }),
+      solve(6, "a"),
+      solve(7, "b"),
+      solve(8, "base"),
+    ])))
+
+    for replies in conversations {
+      for (id, revision, verdict) in [
+        (4, 2, "passed"),
+        (6, 4, "failed"),
+        (7, 3, "passed"),
+        (8, 1, "passed"),
+      ] {
+        solved = result_of(id, replies)
+        expect solved.revision == revision and solved.report.value.verdict.name == verdict
+        expect replies.count(reply => reply is :progress(progress) and progress.id == id)
+          == solved.iterations + 1
+      }
+    }
   })
 }
 

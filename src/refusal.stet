@@ -1,9 +1,11 @@
-// Why a request was refused. Each case holds a message for a person to read.
+// Why a request was refused, or has no result. Each case holds a message for a person to read.
 pub type Refusal =
   | invalid(Text)    // The request is malformed, or its building doesn't make sense.
   | not_found(Text)  // It names something that doesn't exist.
   | exists(Text)     // It would create something whose name is taken.
   | too_large(Text)  // It's over a limit on size.
+  | busy(Text)       // The connection has too many unfinished solves.
+  | stopped(Text)    // A solve began, but ran out of memory or met a bug.
 
 pub fn Refusal.code_and_message(self) -> (Str, Str) {
   match self {
@@ -11,5 +13,7 @@ pub fn Refusal.code_and_message(self) -> (Str, Str) {
     :not_found(message) => ("not_found", message)
     :exists(message) => ("exists", message)
     :too_large(message) => ("too_large", message)
+    :busy(message) => ("busy", message)
+    :stopped(message) => ("stopped", message)
   }
 }

@@ -1,13 +1,10 @@
-// Handles one connection: it reads each request, carries it out, and sends the reply.
-import format { Flat }
+// Handles one connection: it reads requests, and sends their replies and the news of its solves.
 import net
 import tasks
 import server/listener
-import ./building { Building }
-import ./protocol { Described, Done, Goodbye, Progress, Reply, Request, Solved }
-import ./refusal { Refusal }
-import ./solve { Problem, solve }
-import ./workspace { LastSolution, Workspace }
+import ./jobs { Board, Jobs }
+import ./protocol { Goodbye, Reply }
+import ./session { Session }
 
 const max_line_size = 16 << 20  // The largest building takes about half of this.
 
@@ -20,85 +17,45 @@ pub const options: listener.Options = listener.Options {
 }
 
 pub fn handle_connection(edit connection: listener.Connection) {
-  var workspace = Workspace()
-  loop {
-    connection.mark_idle()  // A shutdown doesn't wait for a connection that is between requests.
-    line = connection.read_line(max_line_size)
-
-    // The client may be speaking some other protocol, so its later lines mustn't be run.
-    id = protocol.id_of(line) else return connection.send(goodbye("not_a_request"))
-    reply = respond(edit connection, edit workspace, protocol.parse(line)) catch Refusal(e) {
-      protocol.refused(id, e)
-    }
-
-    connection.send(reply.line())
+  with Jobs = Board() {
+    tasks.cancel_when(() => converse(edit connection), jobs.work)
   }
 }
 
-fn respond(
-  edit connection: listener.Connection,
-  edit workspace: Workspace,
-  take request: Request,
-) -> Reply {
-  match take request {
-    :create(call) => {
-      revision = workspace.create(call.scenario, Building(call.building))
-      :ok(Done { id: call.id, revision })
+fn converse(edit connection: listener.Connection) {
+  var session = Session()
+  loop {
+    send_news(edit connection, edit session)
+    connection.mark_idle()  // A shutdown doesn't wait for a connection that is between replies.
+    input = connection.read_line_or(
+      max_line_size,
+      Jobs.notify(),
+      () => Jobs.has_news(),
+    ) catch :closed {
+      return finish_solves(edit connection, edit session)
     }
-    :fork(call) => {
-      revision = workspace.fork(call.scenario, call.parent, call.changes)
-      :ok(Done { id: call.id, revision })
-    }
-    :change(call) => {
-      revision = workspace.change(call.scenario, call.changes)
-      :ok(Done { id: call.id, revision })
-    }
-    :solve(call) => {
-      scenario = copy workspace.get(call.scenario)
-      start = workspace.start_for(call.scenario)
-      problem = Problem {
-        building: scenario.building,
-        start: start?.rooms,
-        tolerance: call.tolerance,
-        max_iterations: call.max_iterations,
-      }
 
-      outcome = solve(problem, (iteration, imbalance) => {
-        connection.send(Reply.progress(Progress { id: call.id, iteration, imbalance }).line())
-        connection.flush()
-      }) else fail listener.EndReason.aborted
+    line = input else continue
 
-      if outcome.report.solution is some(found) {
-        workspace.keep_solution(call.scenario, LastSolution {
-          revision: scenario.revision,
-          rooms: Frozen.of(found.rooms),
-        })
-      }
+    // The client may be speaking some other protocol, so its later lines mustn't be run.
+    id = protocol.id_of(line) else return connection.send(goodbye("not_a_request"))
+    replies = session.respond(id, protocol.parse(line)) catch e { [protocol.refused(id, e)] }
+    for reply in replies { connection.send(reply.line()) }
+  }
+}
 
-      :result(Solved {
-        id: call.id,
-        scenario: call.scenario,
-        revision: scenario.revision,
-        started_from: start?.scenario,
-        iterations: outcome.iterations,
-        imbalance: outcome.imbalance,
-        report: Flat(outcome.report),
-      })
-    }
-    :release(call) => {
-      workspace.release(call.scenario)
-      :ok(Done { id: call.id })
-    }
-    :describe(call) => {
-      scenario = workspace.get(call.scenario)
-      :scenario(Described {
-        id: call.id,
-        scenario: call.scenario,
-        revision: scenario.revision,
-        parent: scenario.parent,
-        building: scenario.building.parts.value,
-      })
-    }
+fn send_news(edit connection: listener.Connection, edit session: Session) {
+  while Jobs.next_news() is some((ticket, news)) {
+    connection.send(session.hear(ticket, news).line())
+  }
+}
+
+// A client that has closed its sending side may still be reading. If it isn't, a write soon fails.
+fn finish_solves(edit connection: listener.Connection, edit session: Session) {
+  while session.is_solving() {
+    connection.flush()
+    if not Jobs.notify().wait_until(() => Jobs.has_news()) { fail listener.EndReason.aborted }
+    send_news(edit connection, edit session)
   }
 }
 
