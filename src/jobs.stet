@@ -11,11 +11,21 @@ pub data Job { ticket: Ticket, problem: Problem }
 // A job posts its progress, and then one of the other two.
 pub type News = progress(iteration: Int, imbalance: F64) | finished(Outcome) | stopped(reason: Text)
 
-pub shared port Jobs = Board { submit, next_job, post, next_news, has_news, notify }
+pub shared port Jobs = Board {
+  submit,
+  cancel,
+  is_wanted,
+  next_job,
+  post,
+  next_news,
+  has_news,
+  notify,
+}
 
 // Both queues are bounded by the session's limit on unfinished solves.
 pub type Board {
   changed: tasks.Notify,
+  wanted: Set<Ticket> = Set(),  // The jobs that have neither ended nor been canceled.
   waiting: Deque<Job> = Deque(),
   news: Deque<(Ticket, News)> = Deque(),
 }
@@ -23,15 +33,27 @@ pub type Board {
 pub fn Board.new() -> Board { Board { changed: tasks.Notify.new() } }
 
 pub fn Board.submit(edit self, take job: Job) {
+  @wanted.add(job.ticket)
   @waiting.push_back(job)
   @changed.wake_all()
 }
 
+// No more of the job's news comes out after this, even if it has already been posted.
+pub fn Board.cancel(edit self, ticket: Ticket) {
+  @wanted.swap_remove(ticket)
+  @waiting.retain(job => job.ticket != ticket)
+  @news.retain(item => item.0 != ticket)
+  @changed.wake_all()
+}
+
 pub fn Board.post(edit self, ticket: Ticket, take news: News) {
+  if not @is_wanted(ticket) { return }
+  if news is not :progress(_, _) { @wanted.swap_remove(ticket) }
   @news.push_back((ticket, news))
   @changed.wake_all()
 }
 
+pub fn Board.is_wanted(self, ticket: Ticket) -> Bool { @wanted.has(ticket) }
 pub fn Board.next_job(edit self) -> Job? { @waiting.pop_front() }
 pub fn Board.next_news(edit self) -> (Ticket, News)? { @news.pop_front() }
 pub fn Board.has_news(self) -> Bool { not @news.is_empty() }
@@ -49,9 +71,12 @@ pub fn work() {
 }
 
 fn run(job: Job) {
-  outcome = solve(
-    job.problem,
-    (iteration, imbalance) => Jobs.post(job.ticket, :progress(iteration, imbalance)),
-  ) else return
-  Jobs.post(job.ticket, :finished(outcome))
+  Job { ticket, problem } = job
+  outcome = tasks.cancel_when(
+    () => solve(problem, (step, imbalance) => Jobs.post(ticket, :progress(step, imbalance))),
+    () => {
+      _ = Jobs.notify().wait_until(() => not Jobs.is_wanted(ticket))
+    },
+  )
+  if outcome is some(ended) { Jobs.post(ticket, :finished(ended)) }
 }

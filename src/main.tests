@@ -4,7 +4,7 @@ import tasks
 import server/scenarios { checkpoint, send_sigterm, write_bytes }
 import ./changes { Change }
 import ./protocol {
-  Create, Done, Edit, Fork, Goodbye, Refused, Reply, Request, Solve, Solved, Target,
+  Cancel, Create, Done, Edit, Fork, Goodbye, Refused, Reply, Request, Solve, Solved, Target,
 }
 import ./samples { suite }
 
@@ -117,6 +117,21 @@ test "solves and changes at the same time each get the answer for their own buil
           == solved.iterations + 1
       }
     }
+  })
+}
+
+test "a solve that's canceled as it runs has exactly one ending, and the others finish" {
+  with_server(() => {
+    _ = call("ann", [create(1, "base")])
+    replies = simulate(only: [], () => {
+      call("ann", [solve(2, "base"), solve(3, "base"), :cancel(Cancel { id: 4, solve: 2 })])
+    })
+
+    was_in_time = replies.has(:ok(Done { id: 4 }))
+    errors = replies.count(reply => reply is :error(error) and error.id == 2)
+    results = replies.count(reply => reply is :result(solved) and solved.id == 2)
+    expect (errors, results) == if was_in_time { (1, 0) } else { (0, 1) }
+    expect result_of(3, replies).report.value.verdict is :passed
   })
 }
 

@@ -16,6 +16,7 @@ pub type Request =
   | fork(Fork)
   | change(Edit)
   | solve(Solve)
+  | cancel(Cancel)
   | describe(Target)
   | release(Target)
 
@@ -32,6 +33,7 @@ pub data Solve {
   max_iterations: IterationLimit = 50,
 }
 
+pub data Cancel { id: CallId, solve: CallId }
 pub data Target { id: CallId, scenario: Name }
 
 pub type Reply =

@@ -5,6 +5,7 @@ pub type Refusal =
   | exists(Text)     // It would create something whose name is taken.
   | too_large(Text)  // It's over a limit on size.
   | busy(Text)       // The connection has too many unfinished solves.
+  | canceled(Text)   // The client canceled a solve.
   | stopped(Text)    // A solve began, but ran out of memory or met a bug.
 
 pub fn Refusal.code_and_message(self) -> (Str, Str) {
@@ -14,6 +15,7 @@ pub fn Refusal.code_and_message(self) -> (Str, Str) {
     :exists(message) => ("exists", message)
     :too_large(message) => ("too_large", message)
     :busy(message) => ("busy", message)
+    :canceled(message) => ("canceled", message)
     :stopped(message) => ("stopped", message)
   }
 }

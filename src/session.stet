@@ -43,6 +43,10 @@ pub fn Session.respond(edit self, id: CallId, take request: Request) -> List<Rep
       @begin_solve(call)
       []
     }
+    :cancel(call) => {
+      @cancel(call.solve)
+      [protocol.refused(call.solve, :canceled("call {id} canceled it")), :ok(Done { id })]
+    }
     :describe(call) => [@describe(id, call.scenario)]
     :release(call) => {
       @workspace.release(call.scenario)
@@ -88,6 +92,12 @@ fn Session.begin_solve(edit self, call: Solve) {
 
   problem = Problem { building: scenario.building, start: start?.rooms, tolerance, max_iterations }
   Jobs.submit(Job { ticket: @last_ticket, problem })
+}
+
+fn Session.cancel(edit self, id: CallId) {
+  ticket = @ticket_of(id) else fail Refusal.not_found("no unfinished solve has the id {id}")
+  @unfinished.swap_remove(ticket)
+  Jobs.cancel(ticket)
 }
 
 pub fn Session.hear(edit self, ticket: Ticket, take news: News) -> Reply {

@@ -1,6 +1,6 @@
 // Here nothing runs a job until the test does, so it can act while a solve is unfinished.
 import ./jobs { Board }
-import ./protocol { Create, Edit, Refused, Target }
+import ./protocol { Cancel, Create, Edit, Refused, Target }
 import ./samples { suite }
 
 with Jobs = Board()
@@ -57,4 +57,19 @@ test "a solve that's stopped ends with an error" {
   expect session.hear(job.ticket, :stopped("memory"))
     is :error(Refused { id: 1, code: "stopped", .. })
   expect not session.is_solving()
+}
+
+test "a canceled solve is never heard from again, even if its id is used for another" {
+  var session = with_base()
+  session.ask_to_solve(1)
+  job = Jobs.next_job() else panic("there's no job")
+  Jobs.post(job.ticket, :progress(0, 310.0))
+  expect session.respond(2, :cancel(Cancel { id: 2, solve: 1 }))
+    is [:error(Refused { id: 1, code: "canceled", .. }), :ok(Done { id: 2, .. })]
+  expect session.respond(3, :cancel(Cancel { id: 3, solve: 1 })) fails :not_found(_)
+
+  session.ask_to_solve(1)
+  Jobs.post(job.ticket, :progress(1, 20.0))
+  expect not Jobs.has_news()
+  expect session.run_next_job().id == 1
 }
