@@ -1,7 +1,7 @@
 // These tests run the real main on a simulated network and clock.
 import json
 import tasks
-import server/scenarios { checkpoint, send_sigterm, write_bytes }
+import server/scenarios { checkpoint, send_sigterm, wait, write_bytes }
 import ./changes { Change }
 import ./protocol {
   Cancel, Create, Done, Edit, Fork, Goodbye, Refused, Reply, Request, Solve, Solved, Target,
@@ -178,6 +178,19 @@ test "a line that isn't a request closes the connection, and later lines aren't 
     reply = write_bytes("ann", "hello\n{json.encode(create(1, "base"))}\n", 1s)
     expect reply.bytes() == `{"type":"goodbye","reason":"not_a_request"}` + "\n"
     expect reply.is_closed()
+  })
+}
+
+test "a silent client is dropped after a minute, or after eight hours if it has scenarios" {
+  with_server(() => {
+    _ = call("ann", [create(1, "base")])
+    _ = call("bob", [describe(1, "base")])
+    wait(2m)
+    expect call("bob", []) is [:goodbye(Goodbye { reason: "idle" })]
+    wait(7h)
+    expect call("ann", [describe(2, "base")]) is [:scenario(_)]
+    wait(8h + 1m)
+    expect call("ann", []) is [:goodbye(Goodbye { reason: "idle" })]
   })
 }
 

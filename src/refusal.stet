@@ -4,6 +4,7 @@ pub type Refusal =
   | not_found(Text)  // It names something that doesn't exist.
   | exists(Text)     // It would create something whose name is taken.
   | too_large(Text)  // It's over a limit on size.
+  | full(Text)       // The connection or the server has no room for more.
   | busy(Text)       // The connection has too many unfinished solves.
   | canceled(Text)   // The client canceled a solve.
   | stopped(Text)    // A solve began, but ran out of memory or met a bug.
@@ -14,6 +15,7 @@ pub fn Refusal.code_and_message(self) -> (Str, Str) {
     :not_found(message) => ("not_found", message)
     :exists(message) => ("exists", message)
     :too_large(message) => ("too_large", message)
+    :full(message) => ("full", message)
     :busy(message) => ("busy", message)
     :canceled(message) => ("canceled", message)
     :stopped(message) => ("stopped", message)

@@ -1,5 +1,6 @@
 // Carries out one connection's requests, and turns its solves' news into replies. Nothing waits.
 import format { Flat }
+import server/config
 import ./building { Building, Name }
 import ./jobs { Job, Jobs, News, Ticket }
 import ./protocol { CallId, Described, Done, Progress, Reply, Request, Solve, Solved }
@@ -20,11 +21,16 @@ pub type Session {
 
 pub fn Session.new() -> Session { Session {} }
 
+pub fn Session.is_empty(self) -> Bool { @workspace.scenarios.is_empty() and not @is_solving() }
 pub fn Session.is_solving(self) -> Bool { not @unfinished.is_empty() }
 
 // Returns the replies that can be sent at once.
 pub fn Session.respond(edit self, id: CallId, take request: Request) -> List<Reply> fails Refusal {
   if @ticket_of(id) is not none { fail Refusal.exists("an unfinished solve has the id {id}") }
+  if request is :create(_) | :fork(_) | :change(_) | :solve(_)
+      and not config.has_memory_for_growth() {
+    fail Refusal.full("the server is short of memory")
+  }
 
   match take request {
     :create(call) => {

@@ -8,6 +8,9 @@ import ./session { Session }
 
 const max_line_size = 16 << 20  // The largest building takes about half of this.
 
+// Scenarios end with their connection, so one that holds any may be silent for a working day.
+const idle_timeout_with_scenarios = 8h
+
 pub const options: listener.Options = listener.Options {
   read_timeout: 60s,
   shutdown_timeout: 4s,
@@ -26,6 +29,12 @@ fn converse(edit connection: listener.Connection) {
   var session = Session()
   loop {
     send_news(edit connection, edit session)
+    connection.idle_timeout = if session.is_empty() {
+      options.idle_timeout
+    } else {
+      idle_timeout_with_scenarios
+    }
+
     connection.mark_idle()  // A shutdown doesn't wait for a connection that is between replies.
     input = connection.read_line_or(
       max_line_size,

@@ -4,6 +4,9 @@ import ./changes { applied, Change }
 import ./refusal { Refusal }
 import ./solution { Room }
 
+const max_scenarios = 10_000
+const max_parts = 2_000_000  // Rooms, openings and fans, in all the scenarios together.
+
 // A fork has its own building, so nothing that happens to its parent afterward affects it.
 pub data Scenario { building: Building, revision: Int, parent: Name?, solved: LastSolution? }
 
@@ -128,7 +131,28 @@ fn Workspace.put_version(
   parent: Name?,
   solved: LastSolution?,
 ) -> Int {
+  version = Scenario { building, revision: @last_revision + 1, parent, solved }
+  @check_has_room(name, version)
   @last_revision += 1
-  @scenarios[name] = Scenario { building, revision: @last_revision, parent, solved }
+  @scenarios[name] = version
   @last_revision
+}
+
+fn Workspace.check_has_room(self, name: Name, version: Scenario) {
+  var scenarios = 1, parts = version.part_count()
+  for other, scenario in @scenarios {
+    if other == name { continue }
+    scenarios += 1
+    parts += scenario.part_count()
+  }
+
+  if scenarios > max_scenarios or parts > max_parts {
+    fail Refusal.full("a connection has at most {max_scenarios} scenarios and {max_parts} parts")
+  }
+}
+
+// An old solution may still hold rooms that the building has lost.
+fn Scenario.part_count(self) -> Int {
+  parts = @building.parts.value
+  max(parts.rooms.size, @solved?.rooms.size else 0) + parts.openings.size + parts.fans.size
 }

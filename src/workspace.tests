@@ -1,3 +1,4 @@
+import ./building { Description }
 import ./samples { suite }
 
 // A base with two forks, one of which has a fork of its own.
@@ -57,4 +58,17 @@ test "after a change, a parent's solution comes before the scenario's own old on
 
   workspace.pretend_to_solve("base")
   expect workspace.source_for("outage") == "base"
+}
+
+test "a full workspace refuses to grow, until something is released" {
+  var workspace = Workspace()
+  rooms = List<Name>.filled_by(4_000, i => "room-{i}")
+  _ = workspace.create("0", Building(Description { rooms }))
+  for i in 1..max_parts / rooms.size { _ = workspace.fork("{i}", "0", []) }
+  expect workspace.fork("extra", "0", []) fails :full(_)
+  expect workspace.change("1", [:add_room("annex")]) fails :full(_)
+  _ = workspace.change("1", [:remove_room("room-0"), :add_room("annex")])
+
+  workspace.release("2")
+  _ = workspace.fork("extra", "0", [])
 }

@@ -1,0 +1,217 @@
+#!/usr/bin/env python3
+"""Drives the built server as an engineer's tool would, at the largest sizes that it allows.
+
+It checks every result from the README's definitions, with none of the server's code.
+PROGRAM is the server's path, and PORT is a free port.
+"""
+import json
+import os
+import random
+import socket
+import subprocess
+import time
+from concurrent.futures import ThreadPoolExecutor
+from decimal import Decimal
+
+PORT = int(os.environ["PORT"])
+MAX_ROOMS, MAX_LINKS, MAX_SCENARIOS, MAX_LINE = 5_000, 20_000, 10_000, 16 << 20
+
+
+class Client:
+    def __init__(self):
+        self.socket = socket.create_connection(("127.0.0.1", PORT), timeout=120)
+        self.lines = self.socket.makefile("rb")
+        self.last_id = 0
+        self.endings = {}
+
+    def send(self, op, **fields):
+        self.last_id += 1
+        self.socket.sendall(json.dumps({"id": self.last_id, "op": op, **fields}).encode() + b"\n")
+        return self.last_id
+
+    def read(self):
+        return json.loads(self.lines.readline(), parse_float=Decimal)
+
+    def ending(self, call):
+        while call not in self.endings:
+            reply = self.read()
+            if reply["type"] != "progress":
+                self.endings[reply["id"]] = reply
+        return self.endings.pop(call)
+
+    def call(self, op, **fields):
+        reply = self.ending(self.send(op, **fields))
+        assert reply["type"] != "error", reply
+        return reply
+
+
+def link(name, start, end, **fields):
+    return {"name": name, "from": start, "to": end, **fields}
+
+
+def tower(floors):
+    """Each floor has a corridor and 49 laboratories. Names are as long as they can be."""
+    def room(floor, i):
+        return f"room-{floor}-{i}-".ljust(64, "x")
+
+    rooms, openings, fans = [], [], []
+    for floor in range(floors):
+        corridor = room(floor, 0)
+        rooms.append(corridor)
+        fans.append(link(f"supply-{floor}", "outside", corridor, flow=49 * 60))
+        openings.append(link(f"lobby-{floor}", corridor, "outside", coefficient=300))
+        for i in range(1, 50):
+            lab = room(floor, i)
+            rooms.append(lab)
+            fans.append(link(f"exhaust-{floor}-{i}", lab, "outside", flow=60, stall_pressure=400))
+            openings.append(link(f"door-{floor}-{i}", corridor, lab, coefficient=15,
+                                 open_coefficient=1500, required="forward"))
+            for side, other in ("wall", room(floor, i - 1)), ("slab", room(floor - 1, i)):
+                end = other if floor > 0 else "outside"
+                openings.append(link(f"{side}-{floor}-{i}", lab, end, coefficient=1, exponent=0.65))
+    for i in range(floors * 200 - len(openings) - len(fans)):
+        openings.append(link(f"crack-{i}", rooms[i], "outside", coefficient=0.001))
+    return {"rooms": rooms, "openings": openings, "fans": fans}
+
+
+def tangle():
+    """Rooms that are joined at random, which is the most work for the solver."""
+    rng = random.Random(1)
+    rooms = [f"room-{i}" for i in range(MAX_ROOMS)]
+    ends = list(zip(["outside"] + rooms, rooms))
+    ends += [rng.sample(rooms, 2) for _ in range(MAX_LINKS - MAX_ROOMS - 1)]
+    return {
+        "rooms": rooms,
+        "openings": [link(f"gap-{i}", a, b, coefficient=rng.uniform(1, 100), required="forward")
+                     for i, (a, b) in enumerate(ends)],
+        "fans": [link("fan", "outside", rooms[-1], flow=500)],
+    }
+
+
+def check(result, building):
+    solution = result["solution"]
+    tolerance = solution["tolerance"]
+    pressures = {"outside": 0, **{room["name"]: room["pressure"] for room in solution["rooms"]}}
+    rates = {flow["name"]: flow["rate"] for flow in solution["flows"]}
+
+    surplus = dict.fromkeys(pressures, 0)
+    for each in building["openings"] + building["fans"]:
+        surplus[each["from"]] -= rates[each["name"]]
+        surplus[each["to"]] += rates[each["name"]]
+    assert sum(abs(surplus[room]) for room in building["rooms"]) <= tolerance
+
+    for each in building["openings"]:
+        drop = float(pressures[each["from"]]) - float(pressures[each["to"]])
+        coefficient, exponent = each["coefficient"], each.get("exponent", 0.5)
+        if each.get("is_open"):
+            coefficient, exponent = each["open_coefficient"], 0.5
+        expected = float(coefficient) * drop * max(abs(drop), 1e-6) ** (float(exponent) - 1)
+        assert abs(float(rates[each["name"]]) - expected) < 1e-8, each
+
+    required = [each["name"] for each in building["openings"] if "required" in each]
+    assert result["reversed"] == [name for name in required if rates[name] < -tolerance]
+    assert result["stagnant"] == [name for name in required if abs(rates[name]) <= tolerance]
+    assert (result["verdict"] == "passed") == all(rates[name] > tolerance for name in required)
+
+
+def sweep(floors):
+    client, building = Client(), tower(floors)
+    client.call("create", scenario="base", building=building)
+    base = client.call("solve", scenario="base")
+    check(base, building)
+    assert base["verdict"] == "passed"
+
+    # A laboratory that has a supply of its own pushes air out when its exhaust stops.
+    calls = {}
+    for i in range(1, 11):
+        supply = link("lab-supply", "outside", building["rooms"][i], flow=40)
+        changes = [{"stop": f"exhaust-0-{i}"}, {"open": f"door-0-{i}"},
+                   {"remove_opening": "crack-0"}, {"put_fan": supply}]
+        client.call("fork", scenario=f"fork-{i}", parent="base", changes=changes)
+        calls[i] = client.send("solve", scenario=f"fork-{i}")
+    for i, call in calls.items():
+        result = client.ending(call)
+        assert (result["started_from"], result["reversed"]) == ("base", [f"door-0-{i}"])
+        check(result, client.call("describe", scenario=f"fork-{i}")["building"])
+    assert client.call("solve", scenario="base")["solution"] == base["solution"]
+
+
+def the_largest_building_and_its_forks():
+    sweep(MAX_ROOMS // 50)
+
+
+def many_clients_at_once():
+    with ThreadPoolExecutor(30) as pool:
+        list(pool.map(sweep, [2] * 30))
+
+
+def the_most_changes_and_scenarios():
+    client = Client()
+    client.call("create", scenario="large", building=tower(MAX_ROOMS // 50))
+    client.call("change", scenario="large", changes=[{"open": "door-99-49"}] * 1_000)
+    client.call("create", scenario="small", building={"rooms": []})
+    for i in range(2, MAX_SCENARIOS):
+        client.call("fork", scenario=f"{i}", parent=f"{i - 1}" if i > 2 else "small")
+    assert client.ending(client.send("fork", scenario="extra", parent="small"))["code"] == "full"
+    assert client.call("solve", scenario=f"{MAX_SCENARIOS - 1}")["verdict"] == "passed"
+
+
+def a_long_solve_holds_nothing_up_and_can_be_canceled():
+    client, building = Client(), tangle()
+    client.call("create", scenario="tangle", building=building)
+    client.call("create", scenario="small", building=tower(1))
+    kept, dropped = (client.send("solve", scenario="tangle") for _ in range(2))
+    assert client.call("solve", scenario="small")["verdict"] == "passed"
+    client.call("cancel", solve=dropped)
+    assert client.ending(dropped)["code"] == "canceled"
+    check(client.ending(kept), building)
+
+
+def a_client_that_has_stopped_sending_gets_its_result():
+    client = Client()
+    client.send("create", scenario="base", building=tower(10))
+    call = client.send("solve", scenario="base")
+    client.socket.shutdown(socket.SHUT_WR)
+    assert client.ending(call)["verdict"] == "passed"
+    assert client.lines.readline() == b""
+
+
+def the_longest_line():
+    client, request = Client(), b'{"id":1,"op":"create","scenario":"s","building":{"rooms":[]}}'
+    client.socket.sendall(request.ljust(MAX_LINE) + b"\n")
+    assert client.read()["type"] == "ok"
+    client.socket.sendall(request.ljust(MAX_LINE + 1) + b"\n")
+    assert client.read() == {"type": "goodbye", "reason": "too_long"}
+
+
+def a_shutdown_during_a_solve():
+    client = Client()
+    client.call("create", scenario="tangle", building=tangle())
+    client.send("solve", scenario="tangle")
+    assert client.read()["type"] == "progress"
+    server.terminate()
+    assert server.wait(10) == 0
+    while (reply := client.read())["type"] == "progress":
+        pass
+    assert reply == {"type": "goodbye", "reason": "shutting_down"}
+
+
+server = subprocess.Popen([os.environ["PROGRAM"], "--listen", f"127.0.0.1:{PORT}"],
+                          stdout=subprocess.PIPE)
+try:
+    assert server.stdout.readline().startswith(b"listening on")
+    for case in [
+        the_largest_building_and_its_forks,
+        many_clients_at_once,
+        the_most_changes_and_scenarios,
+        a_long_solve_holds_nothing_up_and_can_be_canceled,
+        a_client_that_has_stopped_sending_gets_its_result,
+        the_longest_line,
+        a_shutdown_during_a_solve,
+    ]:
+        began = time.monotonic()
+        case()
+        print(f"{case.__name__}: {time.monotonic() - began:.1f} s", flush=True)
+finally:
+    server.kill()
+    server.wait()
