@@ -7,6 +7,7 @@ import ./protocol { Goodbye, Reply }
 import ./session { Session }
 
 const max_line_size = 16 << 20  // The largest building takes about half of this.
+const max_read_ahead = 2 * max_line_size
 
 // Scenarios end with their connection, so one that holds any may be silent for a working day.
 const idle_timeout_with_scenarios = 8h
@@ -47,28 +48,33 @@ fn converse(edit connection: listener.Connection) {
     line = input else continue
 
     // The client may be speaking some other protocol, so its later lines mustn't be run.
-    id = protocol.id_of(line) else return connection.send(goodbye("not_a_request"))
+    id = protocol.id_of(line) else return send(edit connection, goodbye("not_a_request"))
     replies = session.respond(id, protocol.parse(line)) catch e { [protocol.refused(id, e)] }
-    for reply in replies { connection.send(reply.line()) }
+    for reply in replies { send(edit connection, reply) }
   }
+}
+
+// Requests and replies can both be megabytes long, so if this didn't read as it sent, a client that
+// sends several before it reads would wait for the server while the server waited for it.
+fn send(edit connection: listener.Connection, reply: Reply) {
+  connection.send_while_reading(reply.line(), max_read_ahead)
 }
 
 fn send_news(edit connection: listener.Connection, edit session: Session) {
   while Jobs.next_news() is some((ticket, news)) {
-    connection.send(session.hear(ticket, news).line())
+    send(edit connection, session.hear(ticket, news))
   }
 }
 
 // A client that has closed its sending side may still be reading. If it isn't, a write soon fails.
 fn finish_solves(edit connection: listener.Connection, edit session: Session) {
   while session.is_solving() {
-    connection.flush()
     if not Jobs.notify().wait_until(() => Jobs.has_news()) { fail listener.EndReason.aborted }
     send_news(edit connection, edit session)
   }
 }
 
-fn goodbye(reason: Str) -> Text { Reply.goodbye(Goodbye { reason }).line() }
+fn goodbye(reason: Str) -> Reply { :goodbye(Goodbye { reason }) }
 
 // The listener calls this whenever a connection ends, unless handle_connection returned normally.
 pub fn send_goodbye(socket: net.Conn, reason: listener.EndReason) {
@@ -80,5 +86,5 @@ pub fn send_goodbye(socket: net.Conn, reason: listener.EndReason) {
     :stopped(_) | :closed | :aborted => return
   }
 
-  _ = Net.write(socket, goodbye(word))
+  _ = Net.write(socket, goodbye(word).line())
 }

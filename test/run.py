@@ -176,6 +176,15 @@ def a_client_that_has_stopped_sending_gets_its_result():
     assert client.lines.readline() == b""
 
 
+def a_client_that_sends_much_before_it_reads():
+    client, building = Client(), tower(MAX_ROOMS // 50)
+    calls = []
+    for i in range(6):
+        client.send("create", scenario=f"{i}", building=building)
+        calls += [client.send("describe", scenario=f"{i}"), client.send("solve", scenario=f"{i}")]
+    assert [client.ending(call)["type"] for call in calls] == ["scenario", "result"] * 6
+
+
 def the_longest_line():
     client, request = Client(), b'{"id":1,"op":"create","scenario":"s","building":{"rooms":[]}}'
     client.socket.sendall(request.ljust(MAX_LINE) + b"\n")
@@ -206,6 +215,7 @@ try:
         the_most_changes_and_scenarios,
         a_long_solve_holds_nothing_up_and_can_be_canceled,
         a_client_that_has_stopped_sending_gets_its_result,
+        a_client_that_sends_much_before_it_reads,
         the_longest_line,
         a_shutdown_during_a_solve,
     ]:
