@@ -53,9 +53,18 @@ pub fn Board.post(edit self, ticket: Ticket, take news: News) {
   @changed.wake_all()
 }
 
+// No job starts while there's news to send, so results don't pile up for a client that isn't
+// reading.
+pub fn Board.next_job(edit self) -> Job? {
+  if @has_news() { none } else { @waiting.pop_front() }
+}
+
+pub fn Board.next_news(edit self) -> (Ticket, News)? {
+  if @news.size == 1 and not @waiting.is_empty() { @changed.wake_all() }
+  @news.pop_front()
+}
+
 pub fn Board.is_wanted(self, ticket: Ticket) -> Bool { @wanted.has(ticket) }
-pub fn Board.next_job(edit self) -> Job? { @waiting.pop_front() }
-pub fn Board.next_news(edit self) -> (Ticket, News)? { @news.pop_front() }
 pub fn Board.has_news(self) -> Bool { not @news.is_empty() }
 pub fn Board.notify(self) -> tasks.Notify { @changed }
 

@@ -120,6 +120,16 @@ test "solves and changes at the same time each get the answer for their own buil
   })
 }
 
+test "solves that have to wait their turn all finish" {
+  with_server(() => {
+    _ = call("ann", [create(0, "base")])
+    replies = simulate(only: [], () => call("ann", List.filled_by(12, id => solve(id, "base"))))
+    for id in 0..12 {
+      expect result_of(id, replies).report.value.verdict is :passed
+    }
+  })
+}
+
 test "a solve that's canceled as it runs has exactly one ending, and the others finish" {
   with_server(() => {
     _ = call("ann", [create(1, "base")])

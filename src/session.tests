@@ -73,3 +73,14 @@ test "a canceled solve is never heard from again, even if its id is used for ano
   expect not Jobs.has_news()
   expect session.run_next_job().id == 1
 }
+
+test "no solve starts while news is waiting to be sent" {
+  var session = with_base()
+  for id in [1, 2] { session.ask_to_solve(id) }
+  job = Jobs.next_job() else panic("there's no job")
+  Jobs.post(job.ticket, :progress(0, 310.0))
+  expect Jobs.next_job() is none
+
+  _ = Jobs.next_news()
+  expect session.run_next_job().id == 2
+}
