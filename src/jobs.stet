@@ -87,5 +87,5 @@ fn run(job: Job) {
       _ = Jobs.notify().wait_until(() => not Jobs.is_wanted(ticket))
     },
   )
-  if outcome is some(ended) { Jobs.post(ticket, :finished(ended)) }
+  Jobs.post(ticket, if outcome is some(ended) { :finished(ended) } else { :stopped("interrupted") })
 }
