@@ -18,3 +18,23 @@
    every such door is listed.
 5. An answer for an earlier version of a scenario is never taken for the current one's.
 6. A request that is refused changes nothing.
+
+## Other rules
+- A solve starts from the scenario's own solution if that's of its current revision, or else from
+  that of its nearest ancestor that has one, or else from its own older one, or else from 0 Pa.
+- A released scenario's parent becomes the parent of its forks, and its handle can be used again.
+  Its unfinished solves carry on.
+- Revisions count up across all of a connection's scenarios, and are never used twice.
+- A request can't have the id of an unfinished solve. It gets the error `exists`, and the solve
+  carries on.
+- Changes are made in order, and only their end result has to be a valid building. A room can be
+  removed only along with the openings and fans that lead to it.
+- Openings and fans share one set of names. A name has no control characters.
+- A scenario with no required direction passes once it converges.
+- In a sealed group of rooms whose fans match, pressures are relative to its first room.
+- A fan with a `stall_pressure` runs backward against a pressure above that.
+- There's no wind, stack effect or difference in density.
+- A line that isn't a JSON object with an integer `id`, even a blank one, closes the connection.
+- A connection may be silent for a minute, or for eight hours if it holds a scenario.
+- A client that closes its sending side still gets the results of its unfinished solves. A shutdown
+  doesn't wait for solves to finish.

@@ -1,6 +1,117 @@
 # Laboratory airflow scenarios
 
-A TCP server that solves room pressures in branching building scenarios. SPEC.md says what it's for.
+A TCP server for ventilation engineers' tools. Describe a building's rooms, fans and leaks, fork it
+with a door open or a fan stopped, and solve the forks at the same time. The server streams its
+progress, returns every pressure and flow, and lists the doors where air would run the wrong way.
 
     stet build
     tmp/main --listen 127.0.0.1:7400
+
+demo.jsonl solves a corridor and a laboratory, and then a fork whose exhaust has stopped. In bash:
+
+    exec 3<>/dev/tcp/127.0.0.1/7400; cat demo.jsonl >&3; timeout 1 cat <&3
+
+Among the replies, shortened here, are:
+
+    {"type":"progress","id":2,"iteration":0,"imbalance":310}
+    {"type":"result","id":2,"scenario":"base",…,"verdict":"passed","reversed":[],…}
+    {"type":"result","id":4,"scenario":"outage",…,"verdict":"failed","reversed":["door"],…}
+
+Scenarios belong to the connection that made them, and end with it. There's no sign-in and no
+encryption, so listen only on a network that you trust.
+
+## Requests
+Each message is one line of JSON. A request has an integer `id`, which its replies repeat, and an
+`op`. A scenario's handle is a name that you choose. Unknown fields are refused.
+
+| `op` | Fields | Reply's `type` |
+|-|-|-|
+| `create` | `scenario`, `building` | `ok`, with its `revision` |
+| `fork` | `scenario` (the new handle), `parent`, and optionally `changes` | `ok`, with its `revision` |
+| `change` | `scenario`, `changes` | `ok`, with its new `revision` |
+| `solve` | `scenario`, and optionally `tolerance` and `max_iterations` | `progress` for each iteration, and then `result` |
+| `cancel` | `solve`, the id of an unfinished one | `ok`, and the solve ends with the error `canceled` |
+| `describe` | `scenario` | `scenario`, with its `revision`, `parent` and `building` |
+| `release` | `scenario` | `ok`. Its forks stay |
+
+Requests take effect in order, and you needn't wait for a reply before sending the next. Solves run
+in the background, so their replies are mixed in with the others.
+
+Any request may end with an `error`, which has a `message` and a `code`: `invalid`, `not_found`,
+`exists`, `too_large`, `full`, `busy`, `canceled` or `stopped`. Before the server closes a
+connection it sends a `goodbye` if it can, whose `reason` is `not_a_request`, `too_long`, `idle`,
+`full` or `shutting_down`.
+
+## Buildings
+Flows are in L/s and pressures in Pa. A `building` has `rooms`, a list of names, and lists of
+`openings` and `fans`. Each of those has a `name`, and leads `from` one room `to` another. Either end
+may be `outside`, which is at 0 Pa. The drop Δp is the pressure at `from` less that at `to`.
+
+| An opening's field | Meaning |
+|-|-|
+| `coefficient` | 0.001 to 100000. The flow is `coefficient` × Δp^`exponent`, from high pressure to low |
+| `exponent` | 0.5 (the default) to 1. Cracks are usually 0.65 |
+| `open_coefficient` | Makes it a door. While it's open, the flow is `open_coefficient` × √Δp |
+| `is_open` | False by default |
+| `required` | `forward` if air has to flow from `from` to `to`, or `backward`. By default it may go either way |
+
+A gap of A m² has a coefficient of about 800 × A. Below 0.000001 Pa, flow is proportional to Δp.
+
+| A fan's field | Meaning |
+|-|-|
+| `flow` | 0, or 0.001 to 100000 |
+| `stall_pressure` | 1 to 100000. With it, the fan moves `flow` × (1 + Δp / `stall_pressure`), and without it always `flow` |
+| `is_running` | True by default. A stopped fan passes no air |
+
+`changes` is a list, such as `[{"stop":"exhaust"},{"open":"door"}]`. `open`, `close`, `start`, `stop`,
+`add_room`, `remove_room`, `remove_opening` and `remove_fan` take a name. `put_opening` and `put_fan`
+take a whole opening or fan, and add it or replace the one of that name.
+
+## Results
+The `imbalance` is the gap between the air entering and leaving a room, added up over all the rooms.
+A solve converges when that's within the `tolerance` (0.000001 to 100 L/s with at most nine places,
+and 0.001 by default). It has `max_iterations` to get there (0 to 200, and 50 by default), and usually
+needs under ten.
+
+| `verdict` | Meaning |
+|-|-|
+| `passed` | It converged, and every required flow runs its way by more than the tolerance |
+| `failed` | It converged. `reversed` names the openings that run the wrong way, and `stagnant` those whose required flow is within the tolerance of zero |
+| `not_converged` | The iterations ran out |
+| `sealed` | It can't converge, as fans fill or empty the `sealed_rooms`, which have no path to the outside |
+
+Only the first two have a `solution`, with its `tolerance`, each `pressure` in `rooms`, and each
+opening's and fan's `rate` in `flows`. A negative rate runs from `to` to `from`.
+
+A result is for the `revision` that it names, which is the one at the time of the request.
+`started_from` names the scenario whose pressures it began with. So that a fork can start from its
+parent's, wait for the parent's result before you ask to solve the fork.
+
+## Limits
+A building has up to 5,000 rooms, and 20,000 openings and fans. A name has 64 bytes, a line 16 MiB,
+and a request 1,000 changes. A connection holds 10,000 scenarios, with 2,000,000 rooms, openings and
+fans between them, and 100 unfinished solves, of which eight run at once. The largest building solves
+in under a second if it's laid out in floors, and in about ten if its rooms are joined at random.
+
+## How sure it is
+Proved:
+- A report says `passed` or `failed` only if it has a solution, and in every solution the rates into
+  and out of each room match within the tolerance. This holds because each answer from the solver is
+  checked as it runs, in the exact decimals that are sent, and the check is proved. The solution has
+  the tolerance that the solver was given, and every room, opening and fan of its building.
+- A solution passes exactly when every required flow runs its way by more than the tolerance. Each
+  one that runs the wrong way or stands still is listed.
+- Creating, forking or changing a scenario, or keeping its solution, leaves every other scenario as
+  it was, and releasing one leaves the others' buildings alone. If any of those is refused, no
+  scenario changes. A solution that arrives after its scenario has changed isn't kept.
+
+Only tested: that the solver converges, that its flows obey the laws above, that the rooms' gaps
+together are within the tolerance, that each change does what it says, where a solve starts, and the
+protocol, including that each request reaches the right scenario and each result the right request.
+
+## The code
+In src/, talk.stet handles a connection, protocol.stet has its messages, session.stet carries them
+out and jobs.stet runs its solves. workspace.stet holds the scenarios, which are made of
+building.stet and changes.stet. solve.stet steps solver.stet, which uses law.stet and linear.stet,
+until solution.stet accepts an answer for report.stet to judge. test/run.py drives the built server
+at its limits.
