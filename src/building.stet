@@ -8,7 +8,7 @@ pub const max_links = 20_000  // A link is an opening or a fan.
 
 pub type Name = Text where is_name(it), "must be 1 to 64 bytes, with no control characters"
 
-fn is_name(text: Str) -> Bool { 1 <= text.size <= 64 and text.bytes.all(byte => byte >= ' ') }
+fn is_name(text: Str) -> Bool { 1 <= text.size <= 64 and not text.has_controls() }
 
 pub type Coefficient = F64 where 0.001 <= it <= 100_000.0, "must be 0.001 to 100000"
 pub type Exponent = F64 where 0.5 <= it <= 1.0, "must be 0.5 to 1"

@@ -35,3 +35,9 @@ test "a building can be as large as the limits, and no larger" {
   parts.fans.push(Fan { name: "extra", from: "outside", to: "lab", flow: 1.0 })
   expect Building(parts) fails :too_large(_)
 }
+
+test "a name has 1 to 64 bytes, and no control characters" {
+  expect is_name(each("a", "Süd lab ~2", "\u{a0}", "é".repeat(32)))
+  expect not is_name(each("", "é".repeat(32) + "a"))
+  expect not is_name(each("a\n", "a\u{1f}", "a\u{7f}", "a\u{80}", "a\u{9f}"))
+}
