@@ -1,6 +1,6 @@
 import json
 import random
-import ./building { Fan }
+import ./building { Description, Fan, Opening }
 import ./changes { applied, Change }
 import ./samples { suite, tangle }
 
@@ -61,6 +61,11 @@ test "a sealed room is named, unless its fans match" {
   expect suite_report([sealing[0], sealing[1], :put_fan(matching)]).verdict is :passed
 }
 
+test "a sealed room that its fans fill is named too" {
+  filled = suite_report([:remove_opening("door"), :remove_opening("window"), :stop("exhaust")])
+  expect filled.verdict is :sealed and filled.sealed_rooms == ["lab"]
+}
+
 test "it gives up after exactly the iterations allowed" {
   limit: IterationLimit = each(0, 1, 2)
   var seen = List<Int>()
@@ -92,4 +97,68 @@ test "absurd buildings end in a report that can be sent" (seed: u32) {
   expect outcome.imbalance.is_finite()
   expect json.decode_strict<Report>(json.encode(outcome.report), accepts_non_finite: false)
     == outcome.report
+}
+
+// Has so few openings that groups of rooms are often sealed. Its fans move whole liters.
+fn sparse(edit rng: random.Rng) -> Description {
+  var parts = Description { rooms: ["a", "b", "c", "d", "e"] }
+  var places: List<Name> = parts.rooms + ["outside"]
+  for i in 0..rng.between(1, 9) {
+    rng.shuffle(edit places)
+    (name, from, to) = ("link-{i}", places[0], places[1])
+    if rng.chance(0.3) {
+      parts.openings.push(Opening { name, from, to, coefficient: 1.0 })
+      continue
+    }
+
+    parts.fans.push(Fan {
+      name,
+      from,
+      to,
+      flow: F64(rng.below(4)),
+      stall_pressure: if rng.chance(0.2) { 50.0 } else { none },
+      is_running: rng.chance(0.8),
+    })
+  }
+
+  parts
+}
+
+// The places that a difference in pressure can move air to, from this room.
+fn plain_group(parts: Description, room: Name) -> Set<Name> {
+  var paths = parts.openings.map(opening => (opening.from, opening.to)), group = Set.of([room])
+  for fan in parts.fans {
+    if fan.is_running and fan.flow > 0.0 and fan.stall_pressure is not none {
+      paths.push((fan.from, fan.to))
+    }
+  }
+
+  while paths.first_where(((from, to)) => group.has(from) != group.has(to)) is some((from, to)) {
+    group.extend([from, to])
+  }
+
+  group
+}
+
+// How much more air the fans move one way than the other, if the room's group is sealed.
+fn plain_mismatch(parts: Description, room: Name) -> F64 {
+  group = plain_group(parts, room)
+  if group.has("outside") { return 0.0 }
+  running = parts.fans.filter(fan => fan.is_running)
+  blown_in = running.filter(fan => group.has(fan.to)).sum(fan => F64(fan.flow))
+  drawn_out = running.filter(fan => group.has(fan.from)).sum(fan => F64(fan.flow))
+  (blown_in - drawn_out).abs()
+}
+
+test "just the sealed rooms whose fans don't match are named, or else it converges" (seed: u32) {
+  var rng = random.new(seed)
+  parts = sparse(edit rng)
+  unmatched = parts.rooms.filter(room => plain_mismatch(parts, room) > 0.0)
+  outcome = outcome_of(problem_of(Building(parts)))
+  if unmatched.is_empty() {
+    expect outcome.report.solution is not none
+  } else {
+    expect outcome.report.verdict is :sealed and outcome.report.sealed_rooms == unmatched
+    expect outcome.iterations == 0
+  }
 }
