@@ -66,6 +66,24 @@ test "a sealed room that its fans fill is named too" {
   expect filled.verdict is :sealed and filled.sealed_rooms == ["lab"]
 }
 
+test "sealed rooms are named when only their gaps together are over the tolerance" {
+  fan = Fan { name: "transfer", from: "a", to: "b", flow: 0.75 }
+  problem = problem_of(Building(Description { rooms: ["a", "b", "store"], fans: [fan] }))
+  expect outcome_of(Problem { ..problem, tolerance: 1 }).report.sealed_rooms == ["a", "b"]
+  expect outcome_of(Problem { ..problem, tolerance: 1.5 }).report.verdict is :passed
+}
+
+test "fans that match but for rounding don't get their room named beside another" {
+  fans: List<Fan> = [
+    Fan { name: "first", from: "outside", to: "a", flow: 0.1 },
+    Fan { name: "second", from: "outside", to: "a", flow: 0.2 },
+    Fan { name: "transfer", from: "a", to: "b", flow: 0.3 },
+  ]
+
+  problem = problem_of(Building(Description { rooms: ["a", "b"], fans }))
+  expect outcome_of(problem).report.sealed_rooms == ["b"]
+}
+
 test "it gives up after exactly the iterations allowed" {
   limit: IterationLimit = each(0, 1, 2)
   var seen = List<Int>()
@@ -160,5 +178,18 @@ test "just the sealed rooms whose fans don't match are named, or else it converg
   } else {
     expect outcome.report.verdict is :sealed and outcome.report.sealed_rooms == unmatched
     expect outcome.iterations == 0
+  }
+}
+
+test "at a loose tolerance too, a building converges or has rooms to blame" (seed: u32) {
+  var rng = random.new(seed)
+  parts = sparse(edit rng)
+  tolerance: Tolerance = each(1.5, 2.5, 4.5)
+  ended = outcome_of(Problem { ..problem_of(Building(parts)), tolerance }).report
+  named = ended.sealed_rooms else []
+  expect named.is_empty() == (ended.solution is not none)
+  for room in parts.rooms {
+    mismatch = plain_mismatch(parts, room)
+    expect if named.has(room) { mismatch > 0.0 } else { mismatch <= F64(tolerance) }
   }
 }

@@ -68,9 +68,13 @@ pub fn Solver.rooms_that_cannot_balance(self, tolerance: F64) -> List<Name> {
     surpluses[@anchors[link.to]] += flow
   }
 
+  // The tolerance is for all the gaps together, so blame each group that's over its share of it.
+  gaps = surpluses[1..].map(surplus => surplus.abs())
+  if gaps.sum() <= tolerance { return [] }
+  share = tolerance / F64(gaps.count(gap => gap > 0.0))
   for i, room in @rooms {
     anchor = @anchors[i + 1]
-    if anchor != 0 and surpluses[anchor].abs() > tolerance { rooms.push(room) }
+    if anchor != 0 and surpluses[anchor].abs() > share { rooms.push(room) }
   }
 
   rooms
