@@ -31,6 +31,10 @@ pub type Solution {
       <= @tolerance.units
   }
 
+  // All the rooms' gaps together are within it too, so they can't add up to turn a door's flow.
+  // allow(slow-guard): as above.
+  claim total_gap(@rooms, @flows) <= @tolerance.units
+
 pub Solution is Json
 
 spec fn entering(flows: [Flow], room: Name) -> Int {
@@ -39,6 +43,10 @@ spec fn entering(flows: [Flow], room: Name) -> Int {
 
 spec fn leaving(flows: [Flow], room: Name) -> Int {
   flows.sum(flow => if flow.from == room { flow.rate.units } else { 0 })
+}
+
+spec fn total_gap(rooms: [Room], flows: [Flow]) -> Int {
+  rooms.sum(room => (entering(flows, room.name) - leaving(flows, room.name)).abs())
 }
 
 // Returns none unless the rates balance. There's a pressure for each room, and a rate for each
@@ -55,6 +63,14 @@ pub fn Solution.check(
   // It has the tolerance that was asked for, and leaves nothing of the building out.
   claim if result is some(solution) {
     solution.tolerance == tolerance and covers(solution, building)
+  }
+
+  // Each room has its own pressure, and each opening and fan its own rate.
+  claim if result is some(solution) {
+    (every i, room in solution.rooms { identical(room.pressure, pressures[i]) })
+      and every i, flow in solution.flows {
+        flow.rate == LitersPerSecond.from_float(rates[i], :half_even)
+      }
   }
 
   rooms = List.filled_by(pressures.size, i => Room {
@@ -97,13 +113,17 @@ pub spec fn covers(solution: Solution, building: Building) -> Bool {
     })
     and (every i, fan in parts.fans {
       flow = solution.flows[parts.openings.size + i]
-      flow.name == fan.name and flow.from == fan.from and flow.to == fan.to
+      flow.name == fan.name
+        and flow.from == fan.from
+        and flow.to == fan.to
+        and flow.required is none
     })
 }
 
 // The gaps of all the rooms together have to be within the tolerance, and not just each one. Gaps
 // can add up along a corridor, and it's their total that bounds the error in a door's flow.
 fn is_balanced(rooms: [Room], flows: [Flow], tolerance: Tolerance) -> Bool {
+  claim result == (total_gap(rooms, flows) <= tolerance.units)
   claim if result {
     every room in rooms {
       (entering(flows, room.name) - leaving(flows, room.name)).abs() <= tolerance.units
