@@ -1,7 +1,7 @@
 // The solves of one connection run in tasks of their own. They get their work from a board and
 // post their news to it, so only the connection's task touches the scenarios or the socket.
 import tasks
-import ./solve { Outcome, Problem, solve }
+import ./solve { answers, Outcome, Problem, solve }
 
 const max_running = 8  // The others wait their turn.
 
@@ -33,6 +33,9 @@ pub type Board {
 pub fn Board.new() -> Board { Board { changed: tasks.Notify.new() } }
 
 pub fn Board.submit(edit self, take job: Job) {
+  claim identical(@waiting.items(), (old @waiting).items() + [old job])
+  claim identical(@news, old @news) and @is_wanted((old job).ticket)
+
   @wanted.add(job.ticket)
   @waiting.push_back(job)
   @changed.wake_all()
@@ -40,6 +43,13 @@ pub fn Board.submit(edit self, take job: Job) {
 
 // No more of the job's news comes out after this, even if it has already been posted.
 pub fn Board.cancel(edit self, ticket: Ticket) {
+  claim every other: Ticket {
+    @is_wanted(other) == (other != ticket and (old self).is_wanted(other))
+  }
+
+  claim identical(@waiting.items(), (old @waiting).items().filter(job => job.ticket != ticket))
+  claim identical(@news.items(), (old @news).items().filter(item => item.0 != ticket))
+
   @wanted.swap_remove(ticket)
   @waiting.retain(job => job.ticket != ticket)
   @news.retain(item => item.0 != ticket)
@@ -47,6 +57,15 @@ pub fn Board.cancel(edit self, ticket: Ticket) {
 }
 
 pub fn Board.post(edit self, ticket: Ticket, take news: News) {
+  claim if (old self).is_wanted(ticket) {
+    identical(@news.items(), (old @news).items() + [(ticket, old news)])
+  } else {
+    identical(self, old self)
+  }
+
+  // Nothing follows a job's ending.
+  claim if old news is not :progress(_, _) { not @is_wanted(ticket) }
+
   if not @is_wanted(ticket) { return }
   if news is not :progress(_, _) { @wanted.swap_remove(ticket) }
   @news.push_back((ticket, news))
@@ -56,10 +75,14 @@ pub fn Board.post(edit self, ticket: Ticket, take news: News) {
 // No job starts while there's news to send, so results don't pile up for a client that isn't
 // reading.
 pub fn Board.next_job(edit self) -> Job? {
+  claim if result is some(job) { identical((old @waiting).items(), [job] + @waiting.items()) }
+
   if @has_news() { none } else { @waiting.pop_front() }
 }
 
 pub fn Board.next_news(edit self) -> (Ticket, News)? {
+  claim if result is some(item) { identical((old @news).items(), [item] + @news.items()) }
+
   if @news.size == 1 and not @waiting.is_empty() { @changed.wake_all() }
   @news.pop_front()
 }
@@ -80,6 +103,11 @@ pub fn work() {
 }
 
 fn run(job: Job) {
+  // It posts only under its own ticket, and the outcome that it posts is for its own problem.
+  claim before Jobs.post(posted, news) {
+    posted == job.ticket and if news is :finished(ended) { answers(ended, job.problem) }
+  }
+
   Job { ticket, problem } = job
   outcome = tasks.cancel_when(
     () => solve(problem, (step, imbalance) => Jobs.post(ticket, :progress(step, imbalance))),

@@ -24,6 +24,14 @@ pub type Report {
     every flow in solution.flows { not is_unsafe(flow) }
   }
 
+  // It passes exactly when every required flow runs its way by more than the tolerance.
+  claim if @solution is some(solution) {
+    (@verdict is :passed) == every flow in solution.flows {
+      (if flow.required == :forward { flow.rate > solution.tolerance })
+        and (if flow.required == :backward { flow.rate < -solution.tolerance })
+    }
+  }
+
 pub Report is Json
 
 spec fn is_unsafe(flow: Flow) -> Bool {

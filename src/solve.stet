@@ -16,13 +16,37 @@ pub data Problem {
 
 pub data Outcome { iterations: Int, imbalance: F64, report: Report }
 
+// What's judged is the whole of the problem's building, at its tolerance. The solver takes no more
+// steps than it's allowed, and doesn't give up sooner.
+pub spec fn answers(outcome: Outcome, problem: Problem) -> Bool {
+  0 <= outcome.iterations <= problem.max_iterations
+    and (if outcome.report.verdict is :not_converged {
+      outcome.iterations == problem.max_iterations
+    })
+    and if outcome.report.solution is some(found) {
+      found.tolerance == problem.tolerance and solution.covers(found, problem.building)
+    }
+}
+
 // Calls `on_progress` with the imbalance at the start, which is iteration 0, and after each step.
 // The work is done on helper threads. Returns none if the task is canceled.
 pub fn solve<E>(problem: Problem, on_progress: fn(Int, F64) fails E) -> Outcome? {
+  claim if succeeds and result is some(outcome) { answers(outcome, problem) }
+
+  // It never passes a building in which a required flow doesn't clearly run its way.
+  claim if succeeds and result is some(outcome) and outcome.report.verdict is :passed {
+    outcome.report.solution is some(found) and every i, opening in problem.building.parts.openings {
+      (if opening.required == :forward { found.flows[i].rate > problem.tolerance })
+        and (if opening.required == :backward { found.flows[i].rate < -problem.tolerance })
+    }
+  }
+
   solver = try cores.compute(() => Frozen.of(Solver(problem.building)))
   var estimate = try cores.compute(() => solver.start(starting_pressures(problem)))
   var iterations = 0
   loop {
+    invariant 0 <= iterations <= problem.max_iterations
+
     imbalance = estimate.imbalance()
     on_progress(iterations, imbalance)
     if try cores.compute(() => conclusion(problem, solver, estimate, iterations)) is some(report) {
@@ -45,6 +69,9 @@ fn conclusion(problem: Problem, solver: Solver, estimate: Estimate, iterations: 
   claim if result?.solution is some(found) {
     found.tolerance == problem.tolerance and solution.covers(found, problem.building)
   }
+
+  claim if iterations >= problem.max_iterations { result is not none }
+  claim if result?.verdict == :not_converged { iterations >= problem.max_iterations }
 
   Problem { building, tolerance, max_iterations, .. } = problem
   if estimate.imbalance() <= F64(tolerance)
