@@ -1,5 +1,5 @@
 // The scenarios of one connection, by their handles.
-import ./building { Building, Name }
+import ./building { Building, Description, Name }
 import ./changes { applied, Change }
 import ./refusal { Refusal }
 import ./solution { Room }
@@ -24,6 +24,23 @@ pub type Workspace {
   pub readonly last_revision: Int = 0,
 }
   claim every _, scenario in @scenarios { scenario.revision <= @last_revision }
+  claim every pub method { keeps_revisions(old self, self) }
+
+  // So an old solution's revision never comes to be the current one.
+  claim every _, scenario in @scenarios {
+    if scenario.solved is some(solved) { solved.revision <= scenario.revision }
+  }
+
+// A revision that has been given out never passes to another handle or another building.
+pub spec fn keeps_revisions(before: Workspace, after: Workspace) -> Bool {
+  before.last_revision <= after.last_revision and every name, now in after.scenarios {
+    if now.revision <= before.last_revision {
+      before.scenarios.get(name) is some(was)
+        and was.revision == now.revision
+        and identical(was.building, now.building)
+    }
+  }
+}
 
 pub fn Workspace.new() -> Workspace { Workspace {} }
 
@@ -31,10 +48,68 @@ pub fn Workspace.get(self, name: Name) -> read Scenario fails Refusal {
   @scenarios.get(name) else fail Refusal.not_found("there is no scenario named {name}")
 }
 
-spec fn differs_only_in(name: Name, before: Workspace, after: Workspace) -> Bool {
+pub spec fn differs_only_in(name: Name, before: Workspace, after: Workspace) -> Bool {
   every other: Name {
     other == name or identical(after.scenarios.get(other), before.scenarios.get(other))
   }
+}
+
+// The next four say all that a successful create, fork, change or release does to the scenarios.
+pub spec fn is_created(
+  name: Name,
+  parts: Description,
+  before: Workspace,
+  after: Workspace,
+) -> Bool {
+  not before.scenarios.has(name)
+    and differs_only_in(name, before, after)
+    and after.scenarios.get(name) is some(now)
+    and identical(now.building.parts.value, parts)
+    and now.revision > before.last_revision
+    and now.parent is none
+    and now.solved is none
+}
+
+pub spec fn is_forked(
+  name: Name,
+  parent: Name,
+  changes: [Change],
+  before: Workspace,
+  after: Workspace,
+) -> Bool {
+  not before.scenarios.has(name)
+    and before.scenarios.get(parent) is some(source)
+    and differs_only_in(name, before, after)
+    and after.scenarios.get(name) is some(now)
+    and now.revision > before.last_revision
+    and is_applied(changes, source.building, now.building)
+    and now.parent == parent
+    and now.solved is none
+}
+
+pub spec fn is_changed(name: Name, changes: [Change], before: Workspace, after: Workspace) -> Bool {
+  before.scenarios.get(name) is some(was)
+    and differs_only_in(name, before, after)
+    and after.scenarios.get(name) is some(now)
+    and now.revision > before.last_revision
+    and is_applied(changes, was.building, now.building)
+    and now.parent == was.parent
+    and identical(now.solved, was.solved)
+}
+
+pub spec fn is_released(name: Name, before: Workspace, after: Workspace) -> Bool {
+  before.scenarios.get(name) is some(gone) and every other: Name {
+    if other != name and before.scenarios.get(other) is some(was) {
+      parent = if was.parent == name { gone.parent } else { was.parent }
+      identical(after.scenarios.get(other), some(Scenario { ..was, parent }))
+    } else {
+      not after.scenarios.has(other)
+    }
+  }
+}
+
+spec fn is_applied(changes: [Change], before: Building, after: Building) -> Bool {
+  applied(before, changes) returns changed and identical(after, changed)
 }
 
 // Returns the new scenario's revision.
@@ -42,6 +117,9 @@ pub fn Workspace.create(edit self, name: Name, building: Building) -> Int fails 
   claim differs_only_in(name, old self, self)
   claim if (old @scenarios).has(name) { fails }
   claim if fails { identical(self, old self) }
+  claim if succeeds {
+    is_created(name, building.parts.value, old self, self) and @scenarios[name].revision == result
+  }
 
   @check_is_unused(name)
   @put_version(name, building, parent: none, solved: none)
@@ -52,6 +130,9 @@ pub fn Workspace.fork(edit self, name: Name, parent: Name, changes: [Change]) ->
   claim differs_only_in(name, old self, self)
   claim if (old @scenarios).has(name) { fails }
   claim if fails { identical(self, old self) }
+  claim if succeeds {
+    is_forked(name, parent, changes, old self, self) and @scenarios[name].revision == result
+  }
 
   @check_is_unused(name)
   building = applied(@get(parent).building, changes)
@@ -64,7 +145,7 @@ pub fn Workspace.change(edit self, name: Name, changes: [Change]) -> Int fails R
   claim differs_only_in(name, old self, self)
   claim if fails { identical(self, old self) }
   claim if succeeds {
-    result > old @last_revision and @scenarios[name].revision == result
+    is_changed(name, changes, old self, self) and @scenarios[name].revision == result
   }
 
   scenario = @get(name)
@@ -75,6 +156,8 @@ pub fn Workspace.change(edit self, name: Name, changes: [Change]) -> Int fails R
 // The scenario's forks stay, and its parent becomes theirs.
 pub fn Workspace.release(edit self, name: Name) fails Refusal {
   claim if fails { identical(self, old self) }
+  claim succeeds == (old @scenarios).has(name)
+  claim if succeeds { is_released(name, old self, self) }
   claim every other: Name {
     other == name
       or identical(@scenarios.get(other)?.building, (old @scenarios).get(other)?.building)
@@ -112,6 +195,8 @@ pub fn Workspace.keep_solution(edit self, name: Name, take solved: LastSolution)
   claim identical(@scenarios.get(name)?.building, (old @scenarios).get(name)?.building)
   claim if (old @scenarios).get(name)?.revision != (old solved).revision {
     identical(self, old self)
+  } else {
+    identical(@scenarios.get(name), some(Scenario { ..(old @scenarios)[name], solved: old solved }))
   }
 
   edit scenario = @scenarios.get(name) else return
@@ -131,6 +216,8 @@ fn Workspace.put_version(
   parent: Name?,
   solved: LastSolution?,
 ) -> Int {
+  proved require if solved is some(kept) { kept.revision <= @last_revision }
+
   version = Scenario { building, revision: @last_revision + 1, parent, solved }
   @check_has_room(name, version)
   @last_revision += 1

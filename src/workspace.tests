@@ -60,6 +60,13 @@ test "after a change, a parent's solution comes before the scenario's own old on
   expect workspace.source_for("outage") == "base"
 }
 
+test "releasing a scenario leaves its forks their solutions" {
+  var workspace = family()
+  for name in ["base", "propped", "both"] { workspace.pretend_to_solve(name) }
+  workspace.release("propped")
+  expect workspace.source_for("both") == "both" and workspace.source_for("outage") == "base"
+}
+
 test "a full workspace refuses to grow, until something is released" {
   var workspace = Workspace()
   rooms = List<Name>.filled_by(4_000, i => "room-{i}")
