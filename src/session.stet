@@ -3,7 +3,9 @@ import format { Flat }
 import server/config
 import ./building { Building, Name }
 import ./jobs { Job, Jobs, News, Ticket }
-import ./protocol { CallId, Described, Done, Progress, Reply, Request, Solve, Solved }
+import ./protocol {
+  CallId, Create, Described, Done, Edit, Fork, Progress, Reply, Request, Solve, Solved,
+}
 import ./refusal { Refusal }
 import ./solve { Outcome, Problem }
 import ./workspace { LastSolution, Workspace }
@@ -18,6 +20,16 @@ pub type Session {
   unfinished: Map<Ticket, Unfinished> = Map(),
   last_ticket: Ticket = 0,
 }
+  // A solve's revision stays that of the building it was given, whatever happens while it runs.
+  claim every _, call in @unfinished { call.revision <= @workspace.last_revision }
+  claim every pub method { workspace.keeps_revisions(old @workspace, @workspace) }
+
+  // No ticket is used twice, and no two unfinished solves have the same id.
+  claim every ticket, _ in @unfinished { ticket <= @last_ticket }
+  claim every pub method { @last_ticket >= old @last_ticket }
+  claim every ticket, call in @unfinished {
+    every other_ticket, other in @unfinished { other.id != call.id or other_ticket == ticket }
+  }
 
 pub fn Session.new() -> Session { Session {} }
 
@@ -26,6 +38,44 @@ pub fn Session.is_solving(self) -> Bool { not @unfinished.is_empty() }
 
 // Returns the replies that can be sent at once.
 pub fn Session.respond(edit self, id: CallId, take request: Request) -> List<Reply> fails Refusal {
+  // A request that is refused changes nothing.
+  claim if fails {
+    identical(self, old self) and Jobs.submit never called and Jobs.cancel never called
+  }
+
+  // A request that adds no data is refused only for its id, or if what it names isn't there.
+  spec is_id_free = every _, call in old @unfinished { call.id != id }
+  claim if not is_id_free { fails :exists(_) }
+  claim if is_id_free {
+    match old request {
+      :describe(call) | :release(call) => succeeds == (old @workspace).scenarios.has(call.scenario)
+      :cancel(call) => succeeds == any _, other in old @unfinished { other.id == call.solve }
+      :create(_) | :fork(_) | :change(_) | :solve(_) => true
+    }
+  }
+
+  // One that's accepted does what it asks for, and nothing else.
+  claim if succeeds { has_right_scenarios(old request, old @workspace, @workspace) }
+  claim if succeeds { has_right_solves(id, old request, old self, self) }
+  claim if succeeds { has_right_replies(id, old request, @workspace, result) }
+
+  // A solve becomes one job, with the client's building, tolerance and limit on iterations.
+  claim before Jobs.submit(job) {
+    old request is :solve(call)
+      and is_problem_for(call, old @workspace, job.problem)
+      and job.ticket == old @last_ticket + 1
+  }
+
+  claim if succeeds and old request is :solve(_) { Jobs.submit.calls.size == 1 }
+
+  // A cancel stops the job of the solve that it names.
+  claim before Jobs.cancel(ticket) {
+    old request is :cancel(call) and (old @unfinished).get(ticket)?.id == call.solve
+  }
+
+  claim if succeeds and old request is :cancel(_) { Jobs.cancel called }
+  claim never uses Jobs except [Jobs.submit, Jobs.cancel]
+
   if @ticket_of(id) is not none { fail Refusal.exists("an unfinished solve has the id {id}") }
   if request is :create(_) | :fork(_) | :change(_) | :solve(_)
       and not config.has_memory_for_growth() {
@@ -46,7 +96,7 @@ pub fn Session.respond(edit self, id: CallId, take request: Request) -> List<Rep
       [:ok(Done { id, revision })]
     }
     :solve(call) => {
-      @begin_solve(call)
+      @begin_solve(id, call)
       []
     }
     :cancel(call) => {
@@ -62,6 +112,11 @@ pub fn Session.respond(edit self, id: CallId, take request: Request) -> List<Rep
 }
 
 fn Session.ticket_of(self, id: CallId) -> Ticket? {
+  claim match result {
+    some(ticket) => @unfinished.get(ticket)?.id == id
+    none => every _, call in @unfinished { call.id != id }
+  }
+
   for ticket, call in @unfinished {
     if call.id == id { return ticket }
   }
@@ -80,8 +135,10 @@ fn Session.describe(self, id: CallId, name: Name) -> Reply {
   })
 }
 
-fn Session.begin_solve(edit self, call: Solve) {
-  Solve { id, scenario: name, tolerance, max_iterations } = call
+fn Session.begin_solve(edit self, id: CallId, call: Solve) {
+  proved require every _, other in @unfinished { other.id != id }
+
+  Solve { scenario: name, tolerance, max_iterations, .. } = call
   scenario = @workspace.get(name)
   start = @workspace.start_for(name)
   if @unfinished.size >= max_unfinished {
@@ -132,4 +189,74 @@ fn Session.finish(edit self, call: Unfinished, take outcome: Outcome) -> Reply {
     imbalance,
     report: Flat(report),
   })
+}
+
+// The rest of this file defines the terms that the claims above use.
+
+spec fn has_right_scenarios(request: Request, before: Workspace, after: Workspace) -> Bool {
+  match request {
+    :create(call) => workspace.is_created(call.scenario, call.building, before, after)
+    :fork(call) => workspace.is_forked(call.scenario, call.parent, call.changes, before, after)
+    :change(call) => workspace.is_changed(call.scenario, call.changes, before, after)
+    :release(call) => workspace.is_released(call.scenario, before, after)
+    :solve(_) | :cancel(_) | :describe(_) => identical(after, before)
+  }
+}
+
+spec fn has_right_solves(id: CallId, request: Request, before: Session, after: Session) -> Bool {
+  match request {
+    :solve(call) => after.last_ticket == before.last_ticket + 1
+      and keeps_solves_other_than(after.last_ticket, before, after)
+      and after.unfinished.get(after.last_ticket) is some(added)
+      and added.id == id
+      and added.scenario == call.scenario
+      and added.revision == before.workspace.scenarios.get(call.scenario)?.revision
+    :cancel(call) => every ticket: Ticket {
+      was = before.unfinished.get(ticket)
+      after.unfinished.get(ticket) == if was?.id == call.solve { none } else { was }
+    }
+    :create(_) | :fork(_) | :change(_) | :release(_) | :describe(_) =>
+      identical(after.unfinished, before.unfinished)
+  }
+}
+
+spec fn keeps_solves_other_than(ticket: Ticket, before: Session, after: Session) -> Bool {
+  every other: Ticket {
+    other == ticket or after.unfinished.get(other) == before.unfinished.get(other)
+  }
+}
+
+spec fn has_right_replies(
+  id: CallId,
+  request: Request,
+  after: Workspace,
+  replies: [Reply],
+) -> Bool {
+  match request {
+    :create(Create { scenario, .. })
+        | :fork(Fork { scenario, .. })
+        | :change(Edit { scenario, .. }) => {
+      replies is [:ok(done)]
+        and done.id == id
+        and done.revision == after.scenarios.get(scenario)?.revision
+    }
+    :solve(_) => replies.is_empty()
+    :cancel(call) =>
+      replies is [:error(ending), :ok(done)] and ending.id == call.solve and done.id == id
+    :describe(call) => replies is [:scenario(shown)]
+      and after.scenarios.get(call.scenario) is some(scenario)
+      and shown.id == id
+      and shown.scenario == call.scenario
+      and shown.revision == scenario.revision
+      and shown.parent == scenario.parent
+      and identical(shown.building, scenario.building.parts.value)
+    :release(_) => replies is [:ok(done)] and done.id == id
+  }
+}
+
+spec fn is_problem_for(call: Solve, before: Workspace, problem: Problem) -> Bool {
+  before.scenarios.get(call.scenario) is some(scenario)
+    and identical(problem.building, scenario.building)
+    and problem.tolerance == call.tolerance
+    and problem.max_iterations == call.max_iterations
 }
