@@ -7,8 +7,9 @@ import ./protocol {
   CallId, Create, Described, Done, Edit, Fork, Progress, Reply, Request, Solve, Solved,
 }
 import ./refusal { Refusal }
+import ./solution { Room }
 import ./solve { Outcome, Problem }
-import ./workspace { LastSolution, Workspace }
+import ./workspace { LastSolution, Scenario, Workspace }
 
 pub const max_unfinished = 100
 
@@ -164,6 +165,25 @@ fn Session.cancel(edit self, id: CallId) {
 }
 
 pub fn Session.hear(edit self, ticket: Ticket, take news: News) -> Reply {
+  spec asked = (old @unfinished).get(ticket)
+
+  // The news goes, unaltered, to the solve that it's about, under the revision that was solved.
+  claim asked is some(call) and is_reply_for(call, old news, result)
+
+  // A solution is kept only by the scenario that was solved, and only if that hasn't changed since.
+  claim asked is some(call)
+    and if old news is :finished(outcome)
+        and outcome.report.solution is some(found)
+        and (old @workspace).scenarios.get(call.scenario)?.revision == call.revision {
+          is_solution_kept(call, found.rooms, old @workspace, @workspace)
+        } else {
+          identical(@workspace, old @workspace)
+        }
+
+  // Anything but progress ends this solve, and no other.
+  claim @unfinished.get(ticket) == if old news is :progress(_, _) { asked } else { none }
+  claim keeps_solves_other_than(ticket, old self, self)
+
   call = copy @unfinished[ticket]
   if news is not :progress(_, _) { @unfinished.swap_remove(ticket) }
   match take news {
@@ -259,4 +279,35 @@ spec fn is_problem_for(call: Solve, before: Workspace, problem: Problem) -> Bool
     and identical(problem.building, scenario.building)
     and problem.tolerance == call.tolerance
     and problem.max_iterations == call.max_iterations
+}
+
+spec fn is_reply_for(call: Unfinished, news: News, reply: Reply) -> Bool {
+  match news {
+    :progress(iteration, imbalance) =>
+      identical(reply, :progress(Progress { id: call.id, iteration, imbalance }))
+    :finished(outcome) => reply is :result(solved)
+      and solved.id == call.id
+      and solved.scenario == call.scenario
+      and solved.revision == call.revision
+      and solved.started_from == call.started_from
+      and solved.iterations == outcome.iterations
+      and identical(solved.imbalance, outcome.imbalance)
+      and identical(solved.report.value, outcome.report)
+    :stopped(_) => reply is :error(ending) and ending.id == call.id
+  }
+}
+
+spec fn is_solution_kept(
+  call: Unfinished,
+  rooms: List<Room>,
+  before: Workspace,
+  after: Workspace,
+) -> Bool {
+  workspace.differs_only_in(call.scenario, before, after)
+    and before.scenarios.get(call.scenario) is some(was)
+    and after.scenarios.get(call.scenario) is some(now)
+    and identical(now, Scenario { ..was, solved: now.solved })
+    and now.solved is some(solved)
+    and solved.revision == call.revision
+    and identical(solved.rooms.value, rooms)
 }
