@@ -27,6 +27,11 @@ pub fn handle_connection(edit connection: listener.Connection) {
 }
 
 fn converse(edit connection: listener.Connection) {
+  // The session gets each request as it was parsed.
+  claim before Session.respond(_, _, request) {
+    last protocol.parse returned parsed and identical(parsed, request)
+  }
+
   var session = Session()
   loop {
     send_news(edit connection, edit session)
@@ -61,6 +66,11 @@ fn send(edit connection: listener.Connection, reply: Reply) {
 }
 
 fn send_news(edit connection: listener.Connection, edit session: Session) {
+  // The session gets the news as it left the board.
+  claim before Session.hear(_, heard_ticket, heard) {
+    last Jobs.next_news returned some(item) and identical(item, (heard_ticket, heard))
+  }
+
   while Jobs.next_news() is some((ticket, news)) {
     send(edit connection, session.hear(ticket, news))
   }
