@@ -1,5 +1,7 @@
 // Here nothing runs a job until the test does, so it can act while a solve is unfinished.
+import random
 import ./jobs { Board }
+import ./model { draw_request, handles, Model, without_message }
 import ./protocol { Cancel, Create, Edit, Refused, Target }
 import ./samples { suite }
 
@@ -83,4 +85,55 @@ test "no solve starts while news is waiting to be sent" {
 
   _ = Jobs.next_news()
   expect session.run_next_job().id == 2
+}
+
+fn Session.expect_as_modeled(edit self, edit plain: Model, id: CallId, request: Request) {
+  replies = @respond(id, request) catch e { [protocol.refused(id, e)] }
+  expected = plain.respond(id, request)
+  expect replies.map(without_message) == expected
+}
+
+// A job that has begun, with the news that it has yet to post.
+data Begun { ticket: Ticket, news: List<News> }
+
+fn begin(job: Job) -> Begun {
+  var news = List<News>()
+  outcome = solve.solve(job.problem, (step, imbalance) => news.push(:progress(step, imbalance)))
+  news.push(:finished(outcome else panic("it wasn't canceled")))
+  Begun { ticket: job.ticket, news }
+}
+
+// Begins a job, has one post its next news, or hears some. A job posts even after it's canceled.
+fn Session.advance(edit self, edit plain: Model, edit begun: List<Begun>, edit rng: random.Rng) {
+  match rng.below(3) {
+    0 => if Jobs.next_job() is some(job) { begun.push(begin(job)) }
+    1 => if not begun.is_empty() {
+      edit job = begun[rng.below(begun.size)]
+      Jobs.post(job.ticket, job.news.remove(0))
+    }
+    else => if Jobs.next_news() is some((ticket, news)) {
+      reply = @hear(ticket, news)
+      expect plain.accepts_news(reply)
+    }
+  }
+
+  begun.retain(job => not job.news.is_empty())
+}
+
+test "any sequence of requests and news gets the replies of a plain model" (seed: u32) {
+  var rng = random.new(seed), session = Session(), plain = Model(), begun = List<Begun>()
+  for _ in 0..100 {
+    (id, request) = draw_request(edit rng)
+    session.expect_as_modeled(edit plain, id, request)
+    for _ in 0..rng.below(8) { session.advance(edit plain, edit begun, edit rng) }
+    for scenario in handles {
+      session.expect_as_modeled(edit plain, -1, :describe(Target { id: -1, scenario }))
+    }
+
+    expect session.is_solving() == plain.is_solving()
+  }
+
+  // Every solve that wasn't canceled comes to an end.
+  for _ in 0..2_000 { session.advance(edit plain, edit begun, edit rng) }
+  expect not plain.is_solving() and not session.is_solving()
 }

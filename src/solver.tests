@@ -1,5 +1,6 @@
 import random
 import ./building { Description, Fan, Opening }
+import ./model { plain_flows }
 import ./samples { tangle }
 
 fn settled(parts: Description, known: Map<Name, F64> = Map()) -> Estimate {
@@ -54,36 +55,6 @@ test "in a sealed group of rooms, pressures are relative to the first" {
   }
 
   expect are_close(settled(parts, Map.of_pairs([("lab", 7.0)])).room_pressures(), [0.0, 64.0])
-}
-
-// The laws as README.md gives them.
-fn plain_flows(parts: Description, pressures: [F64]) -> List<F64> {
-  var at = Map.of_pairs([("outside", 0.0)]), flows = List<F64>()
-  for i, room in parts.rooms { at[room] = pressures[i] }
-  for opening in parts.openings {
-    drop = at[opening.from] - at[opening.to]
-    (coefficient, exponent): (F64, F64) = if opening.is_open {
-      (opening.open_coefficient else panic("it's a door"), 0.5)
-    } else {
-      (opening.coefficient, opening.exponent)
-    }
-
-    size = if drop.abs() < 1e-6 {
-      coefficient * 1e-6.pow(exponent) * drop.abs() / 1e-6
-    } else {
-      coefficient * drop.abs().pow(exponent)
-    }
-
-    flows.push(if drop < 0.0 { -size } else { size })
-  }
-
-  for fan in parts.fans {
-    rise = at[fan.to] - at[fan.from]
-    loss = if fan.stall_pressure is some(stall) { fan.flow * rise / stall } else { 0.0 }
-    flows.push(if fan.is_running { fan.flow - loss } else { 0.0 })
-  }
-
-  flows
 }
 
 test "any building settles on the same flows from any start, and they obey the laws" (seed: u32) {
