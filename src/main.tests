@@ -1,8 +1,10 @@
 // These tests run the real main on a simulated network and clock.
 import json
+import random
 import tasks
 import server/scenarios { checkpoint, send_sigterm, wait, write_bytes }
 import ./changes { Change }
+import ./model { draw_request, Model, without_message }
 import ./protocol {
   Cancel, Create, Done, Edit, Fork, Goodbye, Refused, Reply, Request, Solve, Solved, Target,
 }
@@ -74,6 +76,46 @@ test "a solve that runs out of iterations has no flows to be mistaken for an ans
   })
 }
 
+test "a solve is judged at the tolerance that the client wrote, or else at 0.001" {
+  with_server(() => {
+    // So little air is drawn through the door that only a fine tolerance can be sure of it.
+    _ = send(
+      "ann",
+      `{"id":1,"op":"create","scenario":"s","building":{"rooms":["lab"],"openings":[`
+        + `{"name":"door","from":"outside","to":"lab","coefficient":0.001,"required":"forward"},`
+        + `{"name":"gap","from":"outside","to":"lab","coefficient":0.001}],`
+        + `"fans":[{"name":"exhaust","from":"lab","to":"outside","flow":0.001}]}}`
+        + "\n",
+    )
+    for (field, tolerance, verdict) in [
+      (`,"tolerance":100`, 100.0, "failed"),
+      ("", 0.001, "failed"),
+      (`,"tolerance":0.000001`, 0.000001, "passed"),
+    ] {
+      text = send("ann", `{"id":2,"op":"solve","scenario":"s"` + field + "}\n")
+      report = result_of(2, text.lines().map(line => json.decode_strict<Reply>(line))).report.value
+      expect report.solution is some(found) and F64(found.tolerance) == tolerance
+      expect report.verdict.name == verdict
+    }
+  })
+}
+
+test "a tolerance or a limit that's out of range is refused, and not rounded into range" {
+  with_server(() => {
+    _ = call("ann", [create(1, "base")])
+    for field in [
+      `"tolerance":0.000000999`,
+      `"tolerance":100.000000001`,
+      `"tolerance":0.0000010005`,
+      `"max_iterations":-1`,
+      `"max_iterations":201`,
+    ] {
+      reply = send("ann", `{"id":2,"op":"solve","scenario":"base",` + field + "}\n")
+      expect json.decode_strict<Reply>(reply) is :error(Refused { id: 2, code: "invalid", .. })
+    }
+  })
+}
+
 test "a fork starts from its parent's solution, once there is one" {
   with_server(() => {
     _ = call("ann", [create(1, "base"), fork(2, "twin", "base", [])])
@@ -117,6 +159,43 @@ test "solves and changes at the same time each get the answer for their own buil
           == solved.iterations + 1
       }
     }
+  })
+}
+
+// Solves run beside later requests, and one that's accepted gets no reply at first. So this looks
+// for an order of requests and news in which the model gives these replies and every solve ends.
+fn explained(before: Model, requests: [(Int, Request)], replies: [Reply]) -> Model? {
+  if requests.first() is some((id, request)) {
+    var next = copy before
+    due = next.respond(id, request)
+    if replies.first_items(due.size).map(without_message) == due
+        and explained(next, requests[1..], replies[due.size..]) is some(after) {
+      return after
+    }
+  }
+
+  if replies.first() is some(reply) {
+    var next = copy before
+    return if next.accepts_news(reply) { explained(next, requests, replies[1..]) } else { none }
+  }
+
+  if requests.is_empty() and not before.is_solving() { before } else { none }
+}
+
+// Each has a model of its own, so neither may see or alter the other's scenarios or solves.
+test "two clients with the same handles and ids each get a plain model's replies" (seed: u32) {
+  with_server(() => {
+    _ = simulate(only: [], () => tasks.map_index(2, client => {
+      var rng = random.new(2 * Int(seed) + client), plain = Model()
+      for _ in 0..10 {
+        requests = List.filled_by(6, _ => draw_request(edit rng))
+        replies = call("client-{client}", requests.map(drawn => drawn.1))
+        after = explained(plain, requests, replies)
+        plain = after else panic("{json.encode(requests)} got {json.encode(replies)}")
+      }
+
+      expect call("client-{client}", []).is_empty()
+    }))
   })
 }
 
