@@ -25,8 +25,8 @@ test "a description that makes no sense is refused, with the reason" {
 
 test "a building can be as large as the limits, and no larger" {
   var parts = suite()
-  for i in parts.rooms.size..max_rooms { parts.rooms.push("room-{i}") }
-  for i in parts.openings.size + parts.fans.size..max_links {
+  for i in parts.rooms.size..5_000 { parts.rooms.push("room-{i}") }
+  for i in parts.openings.size + parts.fans.size..20_000 {
     parts.fans.push(Fan { name: "fan-{i}", from: "outside", to: "lab", flow: 1.0 })
   }
 

@@ -53,6 +53,6 @@ test "a change to the wrong kind of thing is refused" {
 }
 
 test "a request can have as many changes as the limit, and no more" {
-  _ = suite_after(List.filled(max_changes, Change.stop("exhaust")))
-  expect suite_after(List.filled(max_changes + 1, Change.stop("exhaust"))) fails :too_large(_)
+  _ = suite_after(List.filled(1_000, Change.stop("exhaust")))
+  expect suite_after(List.filled(1_001, Change.stop("exhaust"))) fails :too_large(_)
 }

@@ -44,9 +44,9 @@ test "a solve outlives its handle, and leaves the next user of that name alone" 
 
 test "an id and a place are taken until the solve ends" {
   var session = with_base()
-  for id in 0..max_unfinished { session.ask_to_solve(id) }
+  for id in 0..100 { session.ask_to_solve(id) }
   expect session.ask_to_solve(0) fails :exists(_)
-  expect session.ask_to_solve(max_unfinished) fails :busy(_)
+  expect session.ask_to_solve(100) fails :busy(_)
 
   _ = session.run_next_job()
   session.ask_to_solve(0)

@@ -71,11 +71,25 @@ test "a full workspace refuses to grow, until something is released" {
   var workspace = Workspace()
   rooms = List<Name>.filled_by(4_000, i => "room-{i}")
   _ = workspace.create("0", Building(Description { rooms }))
-  for i in 1..max_parts / rooms.size { _ = workspace.fork("{i}", "0", []) }
+  for i in 1..2_000_000 / rooms.size { _ = workspace.fork("{i}", "0", []) }
   expect workspace.fork("extra", "0", []) fails :full(_)
   expect workspace.change("1", [:add_room("annex")]) fails :full(_)
   _ = workspace.change("1", [:remove_room("room-0"), :add_room("annex")])
 
   workspace.release("2")
   _ = workspace.fork("extra", "0", [])
+}
+
+test "the rooms of an old solution take up room until it's replaced" {
+  var workspace = Workspace()
+  rooms = List<Name>.filled_by(4_000, i => "room-{i}")
+  revision = workspace.create("0", Building(Description { rooms }))
+  for i in 1..2_000_000 / rooms.size { _ = workspace.fork("{i}", "0", []) }
+  solved = Frozen.of(rooms.map(name => Room { name, pressure: 0.0 }))
+  workspace.keep_solution("0", LastSolution { revision, rooms: solved })
+  _ = workspace.change("0", [:remove_room("room-0")])
+  expect workspace.change("1", [:add_room("annex")]) fails :full(_)
+
+  workspace.pretend_to_solve("0")
+  _ = workspace.change("1", [:add_room("annex")])
 }
