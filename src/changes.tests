@@ -11,6 +11,12 @@ test "doors open and close, and fans stop and start" {
     == suite()
 }
 
+test "a door or a fan that's already as asked stays so" {
+  change =
+    each(Change.open("door"), Change.close("door"), Change.start("exhaust"), Change.stop("exhaust"))
+  expect suite_after([change, change]) == suite_after([change])
+}
+
 test "a put replaces what has its name, and otherwise adds" {
   window = Opening { name: "window", from: "outside", to: "lab", coefficient: 9.0 }
   hatch = Opening { name: "hatch", from: "lab", to: "store", coefficient: 2.0 }

@@ -42,6 +42,14 @@ test "one room settles where a calculation by hand puts it" {
   expect are_close(weak.room_pressures(), [-16.0]) and are_close(weak.flows, [40.0, 40.0])
 }
 
+test "a fan runs backward against more than its stall pressure" {
+  // 10 * 64^0.5 = 80, and 20 * (1 - 64 / 32) = -20.
+  supply = Fan { name: "supply", from: "outside", to: "lab", flow: 100.0 }
+  weak = Fan { ..supply, name: "weak", flow: 20.0, stall_pressure: 32.0 }
+  parts = Description { rooms: ["lab"], openings: [gap], fans: [supply, weak] }
+  expect are_close(settled(parts).flows, [-80.0, 100.0, -20.0])
+}
+
 test "a room whose fan stops returns to the pressure outside" {
   stopped = one_room(gap, Fan { ..exhaust, is_running: false })
   expect are_close(settled(stopped, Map.of_pairs([("lab", -64.0)])).flows, [0.0, 0.0])
