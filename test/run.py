@@ -167,6 +167,22 @@ def a_long_solve_holds_nothing_up_and_can_be_canceled():
     check(client.ending(kept), building)
 
 
+def eight_solves_run_at_once_and_a_ninth_waits():
+    client = Client()
+    client.call("create", scenario="tangle", building=tangle())
+    client.call("create", scenario="small", building=tower(1))
+    slow = {client.send("solve", scenario="tangle") for _ in range(8)}
+    ninth, begun = client.send("solve", scenario="small"), set()
+    while begun != slow:
+        reply = client.read()
+        assert reply["type"] == "progress" and reply["id"] in slow, (reply["type"], reply["id"])
+        begun.add(reply["id"])
+    client.call("cancel", solve=slow.pop())
+    assert client.ending(ninth)["verdict"] == "passed"
+    for call in slow:
+        client.call("cancel", solve=call)
+
+
 def a_client_that_has_stopped_sending_gets_its_result():
     client = Client()
     client.send("create", scenario="base", building=tower(10))
@@ -214,6 +230,7 @@ try:
         many_clients_at_once,
         the_most_changes_and_scenarios,
         a_long_solve_holds_nothing_up_and_can_be_canceled,
+        eight_solves_run_at_once_and_a_ninth_waits,
         a_client_that_has_stopped_sending_gets_its_result,
         a_client_that_sends_much_before_it_reads,
         the_longest_line,
