@@ -221,24 +221,44 @@ def a_shutdown_during_a_solve():
     assert reply == {"type": "goodbye", "reason": "shutting_down"}
 
 
-server = subprocess.Popen([os.environ["PROGRAM"], "--listen", f"127.0.0.1:{PORT}"],
-                          stdout=subprocess.PIPE)
-try:
-    assert server.stdout.readline().startswith(b"listening on")
-    for case in [
-        the_largest_building_and_its_forks,
-        many_clients_at_once,
-        the_most_changes_and_scenarios,
-        a_long_solve_holds_nothing_up_and_can_be_canceled,
-        eight_solves_run_at_once_and_a_ninth_waits,
-        a_client_that_has_stopped_sending_gets_its_result,
-        a_client_that_sends_much_before_it_reads,
-        the_longest_line,
-        a_shutdown_during_a_solve,
-    ]:
-        began = time.monotonic()
-        case()
-        print(f"{case.__name__}: {time.monotonic() - began:.1f} s", flush=True)
-finally:
-    server.kill()
-    server.wait()
+def a_server_short_of_memory_refuses_to_grow_and_keeps_what_it_has():
+    client, building = Client(), tower(1)
+    for count in range(MAX_SCENARIOS):
+        reply = client.ending(client.send("create", scenario=f"{count}", building=building))
+        if reply["type"] == "error":
+            break
+    assert (reply["code"], reply["message"]) == ("full", "the server is short of memory")
+    assert client.ending(client.send("describe", scenario=f"{count}"))["code"] == "not_found"
+    assert client.call("describe", scenario="0")["building"]["rooms"] == building["rooms"]
+    for i in range(1, count):
+        client.call("release", scenario=f"{i}")
+    assert client.call("solve", scenario="0")["verdict"] == "passed"
+
+
+def run(cases, **settings):
+    global server
+    server = subprocess.Popen([os.environ["PROGRAM"], "--listen", f"127.0.0.1:{PORT}"],
+                              stdout=subprocess.PIPE, env={**os.environ, **settings})
+    try:
+        assert server.stdout.readline().startswith(b"listening on")
+        for case in cases:
+            began = time.monotonic()
+            case()
+            print(f"{case.__name__}: {time.monotonic() - began:.1f} s", flush=True)
+    finally:
+        server.kill()
+        server.wait()
+
+
+run([
+    the_largest_building_and_its_forks,
+    many_clients_at_once,
+    the_most_changes_and_scenarios,
+    a_long_solve_holds_nothing_up_and_can_be_canceled,
+    eight_solves_run_at_once_and_a_ninth_waits,
+    a_client_that_has_stopped_sending_gets_its_result,
+    a_client_that_sends_much_before_it_reads,
+    the_longest_line,
+    a_shutdown_during_a_solve,
+])
+run([a_server_short_of_memory_refuses_to_grow_and_keeps_what_it_has], STET_MEMORY="128M")
