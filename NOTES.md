@@ -25,8 +25,8 @@
 - A released scenario's parent becomes the parent of its forks, and its handle can be used again.
   Its unfinished solves carry on.
 - Revisions count up across all of a connection's scenarios, and are never used twice.
-- A request can't have the id of an unfinished solve. It gets the error `exists`, and the solve
-  carries on.
+- A request can't have the id of an unfinished solve. It gets the error `exists`, or `invalid` if it's
+  also malformed, and the solve carries on.
 - Changes are made in order, and only their end result has to be a valid building. A room can be
   removed only along with the openings and fans that lead to it.
 - Openings and fans share one set of names. A name has no control characters.

@@ -94,24 +94,56 @@ fans between them, and 100 unfinished solves, of which eight run at once. The la
 in under a second if it's laid out in floors, and in about ten if its rooms are joined at random.
 
 ## How sure it is
-Proved:
-- A report says `passed` or `failed` only if it has a solution, and in every solution the rates into
-  and out of each room match within the tolerance. This holds because each answer from the solver is
-  checked as it runs, in the exact decimals that are sent, and the check is proved. The solution has
-  the tolerance that the solver was given, and every room, opening and fan of its building.
-- A solution passes exactly when every required flow runs its way by more than the tolerance. Each
-  one that runs the wrong way or stands still is listed.
-- Creating, forking or changing a scenario, or keeping its solution, leaves every other scenario as
-  it was, and releasing one leaves the others' buildings alone. If any of those is refused, no
-  scenario changes. A solution that arrives after its scenario has changed isn't kept.
+### Proved
+About a result:
+- It says `passed` or `failed` only if it has a solution, and `not_converged` only once it has used
+  all of its iterations. It never uses more.
+- In every solution, the rooms' gaps are within the tolerance, both one by one and added up. This
+  rule is **checked on every answer** from the solver, in the exact decimals that are sent, and it's
+  the check that is proved.
+- A solution has the tolerance of its solve, and every room, opening and fan of its building.
+- It passes exactly when every required flow runs its way by more than the tolerance. Each one that
+  runs the wrong way or stands still is listed.
 
-Only tested: that the solver converges, that its flows obey the laws above, that the rooms' gaps
-together are within the tolerance, that each change does what it says, where a solve starts, and the
-protocol, including that each request reaches the right scenario and each result the right request.
+About a request, from when it has been parsed until its reply has been made:
+- One that's refused changes no scenario, and starts or cancels no solve.
+- Creating, forking or changing a scenario leaves every other one as it was. Releasing one gives its
+  forks their new parent, and leaves them all else, including their solutions.
+- A revision never comes to name another building.
+- An accepted solve queues one job, with the scenario's building at that moment, and the request's
+  `tolerance` and `max_iterations`. The job's progress and result become replies unaltered, under
+  that request's id, and the result names the revision that was solved.
+- A solution is kept only by the scenario that was solved, and exactly when that hasn't been changed
+  or released since.
+- A cancel ends the solve that it names and no other, and drops its unsent progress and result.
+- `describe`, `release` and `cancel` are refused only if their id is in use or what they name isn't
+  there.
+
+### Where the proofs stop
+- Each stage is proved by itself: the session, the queues of jobs and news, and the running of a job.
+  It's only tested that a worker runs the job that it took from the queue, and that every solve comes
+  to an end.
+- Reading and writing JSON, including a request's id and defaults, and sending the replies are only
+  tested.
+- A fork or a change is proved to store whatever changes.stet makes of the building. That each change
+  does what it says is only tested.
+- That a valid `create`, `fork`, `change` or `solve` is accepted is only tested.
+- The solver's arithmetic isn't proved. A fault there can't yield flows that don't balance, but it
+  could yield balanced flows that are wrong.
+- The server isn't proved free of panics. One in a solve ends it with `stopped`, and one elsewhere
+  in a connection closes that connection.
+
+### Only tested
+- On drawn buildings, against plain versions of the rules: that the solver converges, that its flows
+  obey the laws above, and which sealed rooms are named.
+- On drawn sequences of requests, against a plain model of a connection: each reply, where a solve
+  starts, and that two clients at once never see each other's scenarios.
+- By examples: which buildings are valid, the limits, the timeouts, a shutdown, a solve that panics
+  and a shortage of memory.
 
 ## The code
 In src/, talk.stet handles a connection, protocol.stet has its messages, session.stet carries them
 out and jobs.stet runs its solves. workspace.stet holds the scenarios, which are made of
 building.stet and changes.stet. solve.stet steps solver.stet, which uses law.stet and linear.stet,
-until solution.stet accepts an answer for report.stet to judge. test/run.py drives the built server
-at its limits.
+until solution.stet accepts an answer for report.stet to judge. model.tests is the plain model, and
+test/run.py drives the built server at its limits.
