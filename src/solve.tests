@@ -193,3 +193,22 @@ test "at a loose tolerance too, a building converges or has rooms to blame" (see
     expect if named.has(room) { mismatch > 0.0 } else { mismatch <= F64(tolerance) }
   }
 }
+
+test "many rooms converge at the finest tolerance, though each one's rates have to be rounded" {
+  var parts = Description { rooms: List.filled_by(1_500, i => "lab-{i}") }
+  for room in copy parts.rooms {
+    parts.fans.push(Fan { name: "{room}-exhaust", from: room, to: "outside", flow: 100.0 })
+    for i in 0..3 {
+      parts.openings.push(Opening {
+        name: "{room}-{i}",
+        from: "outside",
+        to: room,
+        coefficient: 9.0,
+      })
+    }
+  }
+
+  outcome = outcome_of(Problem { ..problem_of(Building(parts)), tolerance: 0.000001 })
+  expect outcome.imbalance < 0.000001
+  expect outcome.report.verdict is :passed
+}
