@@ -1,11 +1,15 @@
 // A solved scenario, in the very numbers that the client is sent. The solver only proposes one.
 // This module checks it, and no other can make or alter a Solution.
 import json { Json }
-import ./building { Building, Direction, Name }
+import ./building { Building, Direction, max_links, Name }
 
 // Rates are exact decimals, so that no rounding comes between the check and the client.
 pub type LitersPerSecond = Decimal(9)
 pub type Tolerance = LitersPerSecond where 0.000001 <= it <= 100, "must be 0.000001 to 100"
+
+// Rounding moves a rate by up to half a unit, at both ends of its link. Even in the largest
+// building, that leaves most of any tolerance to the solver.
+claim every tolerance: Tolerance { max_links <= tolerance.units / 4 }
 
 pub data Room { name: Name, pressure: F64 }
 
