@@ -69,7 +69,7 @@ take a whole opening or fan, and add it or replace the one of that name.
 
 ## Results
 The `imbalance` is the gap between the air entering and leaving a room, added up over all the rooms.
-A solve converges when that's within the `tolerance` (0.000001 to 100 L/s with at most nine places,
+A solve converges when that's within the `tolerance` (0.000001 to 100 L/s with at most 11 places,
 and 0.001 by default). It has `max_iterations` to get there (0 to 200, and 50 by default), and usually
 needs under ten.
 
@@ -92,6 +92,8 @@ A building has up to 5,000 rooms, and 20,000 openings and fans. A name has 64 by
 and a request 1,000 changes. A connection holds 10,000 scenarios, with 2,000,000 rooms, openings and
 fans between them, and 100 unfinished solves, of which eight run at once. The largest building solves
 in under a second if it's laid out in floors, and in about ten if its rooms are joined at random.
+
+A rate has 11 places. A building that needs one of over 92,000,000 L/s ends as `not_converged`.
 
 ## How sure it is
 ### Proved

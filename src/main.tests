@@ -106,7 +106,7 @@ test "a tolerance or a limit that's out of range is refused, and not rounded int
     for field in [
       `"tolerance":0.000000999`,
       `"tolerance":100.000000001`,
-      `"tolerance":0.0000010005`,
+      `"tolerance":0.000001000005`,
       `"max_iterations":-1`,
       `"max_iterations":201`,
     ] {

@@ -14,13 +14,13 @@ fn judged(rate: F64, required: Direction?) -> Report {
 }
 
 test "a flow passes if it clearly runs the required way, or has none" {
-  expect judged(0.500000001, :forward).verdict is :passed
-  expect judged(-0.500000001, :backward).verdict is :passed
+  expect judged(0.50000000001, :forward).verdict is :passed
+  expect judged(-0.50000000001, :backward).verdict is :passed
   expect judged(each(-9.0, 0.0, 9.0), none).verdict is :passed
 }
 
 test "a flow against the required direction is listed as reversed" {
-  for report in [judged(-0.500000001, :forward), judged(0.500000001, :backward)] {
+  for report in [judged(-0.50000000001, :forward), judged(0.50000000001, :backward)] {
     expect report.verdict is :failed and report.reversed == ["door"] and report.stagnant == []
   }
 }

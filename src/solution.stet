@@ -4,7 +4,7 @@ import json { Json }
 import ./building { Building, Direction, max_links, Name }
 
 // Rates are exact decimals, so that no rounding comes between the check and the client.
-pub type LitersPerSecond = Decimal(9)
+pub type LitersPerSecond = Decimal(11)
 pub type Tolerance = LitersPerSecond where 0.000001 <= it <= 100, "must be 0.000001 to 100"
 
 // Rounding moves a rate by up to half a unit, at both ends of its link. Even in the largest

@@ -8,8 +8,8 @@ fn is_accepted(rates: [F64]) -> Bool {
 test "rates are accepted up to the tolerance, and no further" {
   expect is_accepted([100.0, 90.0, 20.0, 190.0, 300.0, 420.0])
   expect is_accepted([100.0, 90.5, 20.0, 190.0, 300.0, 420.0])
-  expect not is_accepted([100.0, 90.500000001, 20.0, 190.0, 300.0, 420.0])
-  expect not is_accepted([100.0, 90.0, 20.500000001, 190.0, 300.0, 420.0])
+  expect not is_accepted([100.0, 90.50000000001, 20.0, 190.0, 300.0, 420.0])
+  expect not is_accepted([100.0, 90.0, 20.50000000001, 190.0, 300.0, 420.0])
 }
 
 test "the gaps of different rooms add up, and don't cancel" {
@@ -18,6 +18,6 @@ test "the gaps of different rooms add up, and don't cancel" {
 }
 
 test "a rate that ran away is never accepted" {
-  rate = each(F64.infinity(), F64.infinity() - F64.infinity(), 1e300, 9e9)
+  rate = each(F64.infinity(), F64.infinity() - F64.infinity(), 1e300, 9e9, 9e7)
   expect not is_accepted([rate, rate, rate, 190.0, 300.0, 420.0])
 }
