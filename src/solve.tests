@@ -212,3 +212,17 @@ test "many rooms converge at the finest tolerance, though each one's rates have 
   expect outcome.imbalance < 0.000001
   expect outcome.report.verdict is :passed
 }
+
+test "a wing whose doors stand open converges at the finest tolerance" {
+  var parts = suite()
+  parts.fans[2].is_running = false
+  for i in 0..200 {
+    room = "lab-{i}"
+    parts.rooms.push(room)
+    parts.openings.push(Opening { ..parts.openings[0], name: "door-{i}", to: room, is_open: true })
+    parts.openings.push(Opening { name: "crack-{i}", from: room, to: "outside", coefficient: 0.01 })
+  }
+
+  outcome = outcome_of(Problem { ..problem_of(Building(parts)), tolerance: 0.000001 })
+  expect outcome.report.verdict is :failed and outcome.report.reversed == ["door"]
+}
