@@ -226,3 +226,22 @@ test "a wing whose doors stand open converges at the finest tolerance" {
   outcome = outcome_of(Problem { ..problem_of(Building(parts)), tolerance: 0.000001 })
   expect outcome.report.verdict is :failed and outcome.report.reversed == ["door"]
 }
+
+// Has sizes from all of the range that a client may give.
+fn extreme(edit rng: random.Rng, room_count: Size) -> Description {
+  sizes = [0.001, 0.03, 1.0, 70.0, 3_000.0, 100_000.0]
+  var parts = tangle(edit rng, room_count)
+  for edit opening in parts.openings { opening.coefficient = sizes[rng.below(sizes.size)] }
+  for edit fan in parts.fans { fan.flow = sizes[rng.below(sizes.size)] }
+  parts
+}
+
+test "any unsealed building converges at the finest tolerance, even from another's" (seed: u32) {
+  var rng = random.new(seed), start: Frozen<List<Room>>? = none
+  for _ in 0..4 {
+    building = Building(extreme(edit rng, rng.between(1, 20)))
+    outcome = outcome_of(Problem { ..problem_of(building), start, tolerance: 0.000001 })
+    found = outcome.report.solution else panic("it stalled at an imbalance of {outcome.imbalance}")
+    start = Frozen.of(found.rooms)
+  }
+}
