@@ -17,8 +17,20 @@ pub type Solver {
   plan: Plan,
 }
 
+// A pressure is the sum of two floats. The drop through an open door can be so small a part of the
+// pressures on each side that one float's places wouldn't give its flow to within the tolerance.
+data Pressure { rounded: F64, rest: F64 = 0.0 }
+
+// This is Knuth's two-sum, which finds exactly what an addition rounded off.
+fn Pressure.plus(self, rise: F64) -> Pressure {
+  added = rise + @rest
+  rounded = @rounded + added
+  kept = rounded - @rounded
+  Pressure { rounded, rest: (@rounded - (rounded - kept)) + (added - kept) }
+}
+
 pub type Estimate {
-  pressures: List<F64>,           // By node.
+  pressures: List<Pressure>,      // By node.
   pub readonly flows: List<F64>,  // By link, at those pressures.
   surpluses: List<F64>,           // By node, the air that enters less the air that leaves.
   wanted_flows: List<F64>,        // By link, the balanced flows that the last step aimed for.
@@ -84,7 +96,9 @@ pub fn Solver.rooms_that_cannot_balance(self, tolerance: F64) -> List<Name> {
 pub fn Solver.start(self, known: Map<Name, F64>) -> Estimate {
   var given: List<F64> = [0.0]
   for room in @rooms { given.push(known.get(room) else 0.0) }
-  var first = @estimate(List.filled_by(given.size, node => given[node] - given[@anchors[node]]), [])
+  pressures =
+    List.filled_by(given.size, node => Pressure { rounded: given[node] - given[@anchors[node]] })
+  var first = @estimate(pressures, [])
   first.wanted_flows = first.flows
   first
 }
@@ -98,15 +112,19 @@ pub fn Solver.step(self, last: Estimate) -> Estimate {
   }
 
   rises = @plan.solve(conductances, last.surpluses)
+  added_drops = @links.map(link => rises[link.from] - rises[link.to])
   @estimate(
-    List.filled_by(rises.size, node => last.pressures[node] + rises[node]),
-    List.filled_by(@links.size, i => last.flows[i] + slopes[i] * drop_along(@links[i], rises)),
+    List.filled_by(rises.size, node => last.pressures[node].plus(rises[node])),
+    List.filled_by(@links.size, i => last.flows[i] + slopes[i] * added_drops[i]),
   )
 }
 
-fn drop_along(link: Link, pressures: [F64]) -> F64 { pressures[link.from] - pressures[link.to] }
+fn drop_along(link: Link, pressures: [Pressure]) -> F64 {
+  (from, to) = (pressures[link.from], pressures[link.to])
+  (from.rounded - to.rounded) + (from.rest - to.rest)
+}
 
-fn Solver.estimate(self, take pressures: List<F64>, take wanted_flows: List<F64>) -> Estimate {
+fn Solver.estimate(self, take pressures: List<Pressure>, take wanted_flows: List<F64>) -> Estimate {
   flows = @links.map(link => link.law.flow(drop_along(link, pressures)))
   var surpluses = List.filled(pressures.size, 0.0)
   for i, link in @links {
@@ -117,7 +135,7 @@ fn Solver.estimate(self, take pressures: List<F64>, take wanted_flows: List<F64>
   Estimate { pressures, flows, surpluses, wanted_flows }
 }
 
-pub fn Estimate.room_pressures(self) -> [F64] { @pressures[1..] }
+pub fn Estimate.room_pressures(self) -> List<F64> { @pressures[1..].map(each => each.rounded) }
 
 // The gaps between the air that enters and leaves each room, added up over all the rooms.
 pub fn Estimate.imbalance(self) -> F64 { @surpluses[1..].sum(surplus => surplus.abs()) }

@@ -140,6 +140,12 @@ def the_largest_building_and_its_forks():
     sweep(MAX_ROOMS // 50)
 
 
+def the_largest_building_at_the_finest_tolerance():
+    client, building = Client(), tower(MAX_ROOMS // 50)
+    client.call("create", scenario="base", building=building)
+    check(client.call("solve", scenario="base", tolerance=0.000001), building)
+
+
 def many_clients_at_once():
     with ThreadPoolExecutor(30) as pool:
         list(pool.map(sweep, [2] * 30))
@@ -252,6 +258,7 @@ def run(cases, **settings):
 
 run([
     the_largest_building_and_its_forks,
+    the_largest_building_at_the_finest_tolerance,
     many_clients_at_once,
     the_most_changes_and_scenarios,
     a_long_solve_holds_nothing_up_and_can_be_canceled,
