@@ -245,3 +245,16 @@ test "any unsealed building converges at the finest tolerance, even from another
     start = Frozen.of(found.rooms)
   }
 }
+
+test "a sealed room whose gap is exactly the tolerance has one verdict, whatever its fans' size" {
+  verdicts = [(10.001, 10.0), (100.001, 100.0)].map(((supply, exhaust)) => {
+    fans: List<Fan> = [
+      Fan { name: "supply", from: "outside", to: "lab", flow: supply },
+      Fan { name: "exhaust", from: "lab", to: "outside", flow: exhaust },
+    ]
+
+    outcome_of(problem_of(Building(Description { rooms: ["lab"], fans }))).report.verdict
+  })
+
+  expect verdicts[0] == verdicts[1]
+}
