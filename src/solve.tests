@@ -3,6 +3,7 @@ import random
 import ./building { Description, Fan, Opening }
 import ./changes { applied, Change }
 import ./samples { suite, tangle }
+import ./solution { LitersPerSecond }
 
 fn problem_of(building: Building) -> Problem {
   Problem { building, tolerance: 0.001, max_iterations: 50 }
@@ -257,4 +258,33 @@ test "a sealed room whose gap is exactly the tolerance has one verdict, whatever
   })
 
   expect verdicts[0] == verdicts[1]
+}
+
+// The gaps of all the sealed groups, each of which is counted at its first room.
+fn plain_total_mismatch(parts: Description) -> F64 {
+  parts.rooms
+    .filter(room => plain_group(parts, room).all(other => room <= other))
+    .sum(room => plain_mismatch(parts, room))
+}
+
+// Whole liters add up exactly as floats, and tenths and thousandths don't.
+test "a building converges just if its sealed gaps are under the tolerance, at any scale" (
+  seed: u32,
+) {
+  var rng = random.new(seed)
+  whole = sparse(edit rng)
+  for divisor in [1, 10, 1_000] {
+    var parts = copy whole
+    for edit fan in parts.fans { fan.flow = fan.flow / F64(divisor) }
+    problem = problem_of(Building(parts))
+    for liters in 1..=4 {
+      tolerance = LitersPerSecond(liters).div(divisor, :half_even)
+      ended = outcome_of(Problem { ..problem, tolerance }).report
+      if plain_total_mismatch(whole) < F64(liters) {
+        expect ended.solution is not none
+      } else {
+        expect ended.verdict is :sealed and ended.sealed_rooms != []
+      }
+    }
+  }
 }
