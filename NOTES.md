@@ -32,8 +32,8 @@
 - Openings and fans share one set of names. A name has no control characters.
 - A scenario with no required direction passes once it converges.
 - In a sealed group of rooms whose fans match, pressures are relative to its first room.
-- A building is `sealed` if its sealed groups' gaps add up to more than the tolerance. The groups that
-  have a gap share the tolerance equally, and each one that's over its share is named.
+- A building is `sealed` if its sealed groups' gaps add up to the tolerance or more. The groups that
+  have a gap share the tolerance equally, and each one that uses up its share is named.
 - A fan with a `stall_pressure` runs backward against a pressure above that.
 - There's no wind, stack effect or difference in density.
 - A line that isn't a JSON object with an integer `id`, even a blank one, closes the connection.

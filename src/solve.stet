@@ -74,13 +74,14 @@ fn conclusion(problem: Problem, solver: Solver, estimate: Estimate, iterations: 
   claim if result?.verdict == :not_converged { iterations >= problem.max_iterations }
 
   Problem { building, tolerance, max_iterations, .. } = problem
+  sealed_rooms = solver.rooms_that_cannot_balance(tolerance)
+  if not sealed_rooms.is_empty() { return report.sealed(sealed_rooms) }
+
   if estimate.imbalance() <= F64(tolerance)
       and Solution.check(building, estimate.room_pressures(), estimate.flows, tolerance)
         is some(found) {
     return report.judge(found)
   }
 
-  sealed_rooms = solver.rooms_that_cannot_balance(F64(tolerance))
-  if not sealed_rooms.is_empty() { return report.sealed(sealed_rooms) }
   if iterations >= max_iterations { report.not_converged() } else { none }
 }

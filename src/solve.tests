@@ -71,7 +71,8 @@ test "sealed rooms are named when only their gaps together are over the toleranc
   fan = Fan { name: "transfer", from: "a", to: "b", flow: 0.75 }
   problem = problem_of(Building(Description { rooms: ["a", "b", "store"], fans: [fan] }))
   expect outcome_of(Problem { ..problem, tolerance: 1 }).report.sealed_rooms == ["a", "b"]
-  expect outcome_of(Problem { ..problem, tolerance: 1.5 }).report.verdict is :passed
+  expect outcome_of(Problem { ..problem, tolerance: 1.5 }).report.sealed_rooms == ["a", "b"]
+  expect outcome_of(Problem { ..problem, tolerance: 1.50000000001 }).report.verdict is :passed
 }
 
 test "fans that match but for rounding don't get their room named beside another" {

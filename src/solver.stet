@@ -3,6 +3,7 @@ import graph { UnionFind }
 import ./building { Building, Name, outside }
 import ./law { Law }
 import ./linear { Edge, Plan }
+import ./solution { LitersPerSecond, Tolerance }
 
 // Node 0 is the outside, and the rooms follow in order.
 data Link { from: Size, to: Size, law: Law }
@@ -72,21 +73,23 @@ fn find_anchors(node_count: Size, links: [Link]) -> List<Size> {
 }
 
 // Returns the rooms of each sealed group whose fans don't match. No pressures can balance those.
-pub fn Solver.rooms_that_cannot_balance(self, tolerance: F64) -> List<Name> {
-  var surpluses = List.filled(@anchors.size, 0.0), rooms = List<Name>()
+pub fn Solver.rooms_that_cannot_balance(self, tolerance: Tolerance) -> List<Name> {
+  var surpluses = List.filled(@anchors.size, i128(0)), rooms = List<Name>()
   for link in @links {
     :constant(flow) = link.law else continue
-    surpluses[@anchors[link.from]] -= flow
-    surpluses[@anchors[link.to]] += flow
+    rate = LitersPerSecond.from_float(flow, :half_even) else panic("a fan's flow is in range")
+    surpluses[@anchors[link.from]] -= rate.units
+    surpluses[@anchors[link.to]] += rate.units
   }
 
-  // The tolerance is for all the gaps together, so blame each group that's over its share of it.
+  // The tolerance is for all the gaps together, and the other rooms need a little of it. So blame
+  // each group that uses up its share.
   gaps = surpluses[1..].map(surplus => surplus.abs())
-  if gaps.sum() <= tolerance { return [] }
-  share = tolerance / F64(gaps.count(gap => gap > 0.0))
+  if gaps.sum() < tolerance.units { return [] }
+  shares = gaps.count(gap => gap > 0)
   for i, room in @rooms {
     anchor = @anchors[i + 1]
-    if anchor != 0 and surpluses[anchor].abs() > share { rooms.push(room) }
+    if anchor != 0 and surpluses[anchor].abs() * shares >= tolerance.units { rooms.push(room) }
   }
 
   rooms
