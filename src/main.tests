@@ -1,6 +1,8 @@
 // These tests run the real main on a simulated network and clock.
 import json
+import net
 import random
+import streams
 import tasks
 import server/scenarios { checkpoint, send_sigterm, wait, write_bytes }
 import ./changes { Change }
@@ -21,10 +23,17 @@ fn send(connection: Str, text: Str) -> Text {
   write_bytes(connection, text, 1s).bytes().utf8_lossy()
 }
 
+fn lines_of(requests: [Request]) -> Text {
+  requests.map(request => json.encode(request) + "\n").join("")
+}
+
+fn replies_in(text: Str) -> List<Reply> {
+  text.lines().map(line => json.decode_strict<Reply>(line))
+}
+
 // Sends the requests all at once, and returns the replies.
 fn call(connection: Str, requests: [Request]) -> List<Reply> {
-  text = send(connection, requests.map(request => json.encode(request) + "\n").join(""))
-  text.lines().map(line => json.decode_strict<Reply>(line))
+  replies_in(send(connection, lines_of(requests)))
 }
 
 fn create(id: Int, scenario: Str) -> Request { :create(Create { id, scenario, building: suite() }) }
@@ -291,5 +300,41 @@ test "a shutdown doesn't wait for an idle client" {
     expect since.exit_codes() == [0]
     expect checkpoint().at - since.at < 1000
     expect call("ann", []) is [:goodbye(Goodbye { reason: "shutting_down" })]
+  })
+}
+
+// Its result is too long for the network to hold, so the server has to wait for the client to read.
+fn create_wing(id: Int, scenario: Str) -> Request {
+  var building = suite()
+  for i in 0..1_000 { building.rooms.push("store-{i}".pad_end(64, 'x')) }
+  :create(Create { id, scenario, building })
+}
+
+// Unlike a named connection, this client reads nothing until it's told to. It asks for solves with
+// the ids 1 to 40, and leaves the server waiting to send their results.
+fn client_that_is_behind() -> net.Conn {
+  client = net.connect("127.0.0.1", 8090)
+  client.add(lines_of([create_wing(0, "wing")]))
+  client.add(lines_of(List.filled_by(40, i => solve(i + 1, "wing"))))
+  wait(1s)
+  client
+}
+
+// Reads until the server closes the connection, and fails if it's reset.
+fn read_to_end(client: net.Conn) -> List<Reply> {
+  var lines = streams.LineReader.new(1 << 20), replies = List<Reply>()
+  while client.next_line(edit lines) { replies.push(json.decode_strict<Reply>(lines.line())) }
+  replies
+}
+
+fn count_results(replies: [Reply]) -> Int { replies.count(reply => reply is :result(_)) }
+
+test "a solve can be canceled while earlier ones keep a slow client busy" {
+  with_server(() => {
+    client = client_that_is_behind()
+    client.add(lines_of([:cancel(Cancel { id: 41, solve: 40 })]))
+    Net.shutdown(client)
+    replies = read_to_end(client)
+    expect count_results(replies) == 39
   })
 }
