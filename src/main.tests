@@ -320,10 +320,14 @@ fn client_that_is_behind() -> net.Conn {
   client
 }
 
-// Reads until the server closes the connection, and fails if it's reset.
+// Returns none once the server has closed the connection, and fails if it was reset.
+fn next_reply(client: net.Conn, edit lines: streams.LineReader) -> Reply? {
+  if client.next_line(edit lines) { json.decode_strict<Reply>(lines.line()) } else { none }
+}
+
 fn read_to_end(client: net.Conn) -> List<Reply> {
   var lines = streams.LineReader.new(1 << 20), replies = List<Reply>()
-  while client.next_line(edit lines) { replies.push(json.decode_strict<Reply>(lines.line())) }
+  while next_reply(client, edit lines) is some(reply) { replies.push(reply) }
   replies
 }
 
@@ -336,5 +340,39 @@ test "a solve can be canceled while earlier ones keep a slow client busy" {
     Net.shutdown(client)
     replies = read_to_end(client)
     expect count_results(replies) == 39
+  })
+}
+
+// Sends a request, which has to have the id 41, and reads as far as its reply.
+fn results_before_reply(client: net.Conn, edit lines: streams.LineReader, request: Request) -> Int {
+  client.add(lines_of([request]))
+  wait(10ms)  // It takes time to arrive, whereas a simulated solve takes none.
+  var replies = List<Reply>()
+  loop {
+    replies.push(next_reply(client, edit lines) else panic("it wasn't answered"))
+    if lines.line().contains(`"id":41`) { return count_results(replies) }
+  }
+}
+
+test "any request, at any point in a sweep, waits only for results on their way" (seed: u32) {
+  with_server(() => {
+    var rng = random.new(seed), lines = streams.LineReader.new(1 << 20)
+    client = client_that_is_behind()
+
+    // Requests are taken in order, so once this is answered, none of the solves is still ahead.
+    expect results_before_reply(client, edit lines, describe(41, "missing")) <= 20
+    for _ in 0..rng.below(40) { _ = next_reply(client, edit lines) }
+
+    requests: List<Request> = [
+      create(41, "other"),
+      fork(41, "other", "wing", []),
+      describe(41, "wing"),
+      :change(Edit { id: 41, scenario: "wing", changes: [:open("door")] }),
+      :cancel(Cancel { id: 41, solve: rng.between(1, 40) }),
+      :release(Target { id: 41, scenario: "wing" }),
+    ]
+
+    // The client's buffer, the network and the server's write can each hold part of a result.
+    expect results_before_reply(client, edit lines, requests[rng.below(requests.size)]) <= 3
   })
 }
