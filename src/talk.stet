@@ -34,7 +34,7 @@ fn converse(edit connection: listener.Connection) {
 
   var session = Session()
   loop {
-    send_news(edit connection, edit session)
+    send_next_news(edit connection, edit session)
     connection.idle_timeout = if session.is_empty() {
       options.idle_timeout
     } else {
@@ -65,22 +65,22 @@ fn send(edit connection: listener.Connection, reply: Reply) {
   connection.send_while_reading(reply.line(), max_read_ahead)
 }
 
-fn send_news(edit connection: listener.Connection, edit session: Session) {
+// More news can be posted while this waits to send, so it sends just one piece, or a long line of
+// solves would keep the client's requests from being read.
+fn send_next_news(edit connection: listener.Connection, edit session: Session) {
   // The session gets the news as it left the board.
   claim before Session.hear(_, heard_ticket, heard) {
     last Jobs.next_news returned some(item) and identical(item, (heard_ticket, heard))
   }
 
-  while Jobs.next_news() is some((ticket, news)) {
-    send(edit connection, session.hear(ticket, news))
-  }
+  if Jobs.next_news() is some((ticket, news)) { send(edit connection, session.hear(ticket, news)) }
 }
 
 // A client that has closed its sending side may still be reading. If it isn't, a write soon fails.
 fn finish_solves(edit connection: listener.Connection, edit session: Session) {
   while session.is_solving() {
     if not Jobs.notify().wait_until(() => Jobs.has_news()) { fail listener.EndReason.aborted }
-    send_news(edit connection, edit session)
+    send_next_news(edit connection, edit session)
   }
 }
 
