@@ -216,15 +216,19 @@ def the_longest_line():
 
 
 def a_shutdown_during_a_solve():
-    client = Client()
-    client.call("create", scenario="tangle", building=tangle())
-    client.send("solve", scenario="tangle")
-    assert client.read()["type"] == "progress"
+    clients = [Client(), Client()]
+    for client in clients:
+        client.call("create", scenario="tangle", building=tangle())
+        client.send("solve", scenario="tangle")
+    clients[1].socket.shutdown(socket.SHUT_WR)
+    for client in clients:
+        assert client.read()["type"] == "progress"
     server.terminate()
     assert server.wait(10) == 0
-    while (reply := client.read())["type"] == "progress":
-        pass
-    assert reply == {"type": "goodbye", "reason": "shutting_down"}
+    for client in clients:
+        while (reply := client.read())["type"] == "progress":
+            pass
+        assert reply == {"type": "goodbye", "reason": "shutting_down"}
 
 
 def a_server_short_of_memory_refuses_to_grow_and_keeps_what_it_has():
