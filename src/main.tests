@@ -376,3 +376,21 @@ test "any request, at any point in a sweep, waits only for results on their way"
     expect results_before_reply(client, edit lines, requests[rng.below(requests.size)]) <= 3
   })
 }
+
+test "a client that's reading hears of a shutdown, whatever it's doing with its sending side" {
+  (unfinished_line, has_closed) = (each("", `{"id":`), each(false, true))
+  with_server(() => {
+    client = client_that_is_behind()
+    client.add(unfinished_line)
+    if has_closed { Net.shutdown(client) }
+
+    since = checkpoint()
+    (_, replies) = tasks.all(send_sigterm, () => {
+      _ = tasks.sleep(100ms)
+      read_to_end(client)
+    })
+
+    expect replies is [.., :goodbye(Goodbye { reason: "shutting_down" })]
+    expect count_results(replies) < 40 and since.exit_codes() == [0]
+  })
+}
