@@ -391,6 +391,9 @@ test "a client that's reading hears of a shutdown, whatever it's doing with its 
     })
 
     expect replies is [.., :goodbye(Goodbye { reason: "shutting_down" })]
-    expect count_results(replies) < 40 and since.exit_codes() == [0]
+    expect since.exit_codes() == [0]
+
+    // A shutdown waits only for a request that may still be on its way.
+    expect (count_results(replies) == 40) == (unfinished_line != "" and not has_closed)
   })
 }

@@ -79,7 +79,12 @@ fn send_next_news(edit connection: listener.Connection, edit session: Session) {
 // A client that has closed its sending side may still be reading. If it isn't, a write soon fails.
 fn finish_solves(edit connection: listener.Connection, edit session: Session) {
   while session.is_solving() {
-    if not Jobs.notify().wait_until(() => Jobs.has_news()) { fail listener.EndReason.aborted }
+    connection.mark_idle()
+
+    // Only a read is woken by a shutdown, so this has to keep looking for one.
+    _ = Jobs.notify().wait_until(100ms, () => Jobs.has_news())
+    if listener.is_draining() { fail listener.EndReason.draining }
+    if tasks.is_canceled() { fail listener.EndReason.aborted }
     send_next_news(edit connection, edit session)
   }
 }
