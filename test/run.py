@@ -231,18 +231,28 @@ def a_shutdown_during_a_solve():
         assert reply == {"type": "goodbye", "reason": "shutting_down"}
 
 
-def a_server_short_of_memory_refuses_to_grow_and_keeps_what_it_has():
-    client, building = Client(), tower(1)
+def fill(client, op, **fields):
+    """Makes scenarios until the server refuses for lack of memory, and returns how many."""
     for count in range(MAX_SCENARIOS):
-        reply = client.ending(client.send("create", scenario=f"{count}", building=building))
+        reply = client.ending(client.send(op, scenario=f"{count}", **fields))
         if reply["type"] == "error":
             break
     assert (reply["code"], reply["message"]) == ("full", "the server is short of memory")
+    return count
+
+
+def a_server_short_of_memory_refuses_to_grow_and_keeps_what_it_has():
+    client, building = Client(), tower(1)
+    count = fill(client, "create", building=building)
     assert client.ending(client.send("describe", scenario=f"{count}"))["code"] == "not_found"
     assert client.call("describe", scenario="0")["building"]["rooms"] == building["rooms"]
     for i in range(1, count):
         client.call("release", scenario=f"{i}")
     assert client.call("solve", scenario="0")["verdict"] == "passed"
+
+
+def the_largest_building_is_refused_when_memory_is_short():
+    assert fill(Client(), "create", building=tower(MAX_ROOMS // 50)) > 0
 
 
 def run(cases, **settings):
@@ -273,3 +283,4 @@ run([
     a_shutdown_during_a_solve,
 ])
 run([a_server_short_of_memory_refuses_to_grow_and_keeps_what_it_has], STET_MEMORY="128M")
+run([the_largest_building_is_refused_when_memory_is_short], STET_MEMORY="256M")
