@@ -255,6 +255,29 @@ def the_largest_building_is_refused_when_memory_is_short():
     assert fill(Client(), "create", building=tower(MAX_ROOMS // 50)) > 0
 
 
+def however_memory_is_filled_there_is_room_to_serve_the_largest_scenario():
+    client, other, building = Client(), Client(), tower(MAX_ROOMS // 50)
+    for each in client, other:
+        each.call("create", scenario="base", building=building)
+    for op, fields in [("create", {"building": tower(1)}), ("create", {"building": building}),
+                       ("fork", {"parent": "base", "changes": [{"stop": "supply-0"}]})]:
+        count = fill(other, op, **fields)
+        assert client.call("describe", scenario="base")["building"]["rooms"] == building["rooms"]
+        request = {"id": 0, "op": "create", "scenario": "base", "building": building, "typo": 1}
+        client.socket.sendall(json.dumps(request).encode().ljust(MAX_LINE) + b"\n")
+        assert client.ending(0)["code"] == "invalid"
+        for i in range(count):
+            other.call("release", scenario=f"{i}")
+
+        # Solves that were accepted before it filled up still finish.
+        calls = [client.send("solve", scenario="base") for _ in range(16)]
+        client.call("describe", scenario="base")
+        count = fill(other, op, **fields)
+        assert [client.ending(call)["verdict"] for call in calls] == ["passed"] * 16
+        for i in range(count):
+            other.call("release", scenario=f"{i}")
+
+
 def run(cases, **settings):
     global server
     server = subprocess.Popen([os.environ["PROGRAM"], "--listen", f"127.0.0.1:{PORT}"],
@@ -284,3 +307,4 @@ run([
 ])
 run([a_server_short_of_memory_refuses_to_grow_and_keeps_what_it_has], STET_MEMORY="128M")
 run([the_largest_building_is_refused_when_memory_is_short], STET_MEMORY="256M")
+run([however_memory_is_filled_there_is_room_to_serve_the_largest_scenario], STET_MEMORY="192M")
