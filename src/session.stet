@@ -13,6 +13,10 @@ import ./workspace { LastSolution, Scenario, Workspace }
 
 pub const max_unfinished = 100
 
+// Scenarios have to leave this much free, to read, solve and send the largest building. A
+// connection that runs out of memory is reset, and its scenarios are lost.
+const working_memory = 64 << 20
+
 // A solve is of its scenario as that was when it was asked for.
 data Unfinished { id: CallId, scenario: Name, revision: Int, started_from: Name? }
 
@@ -79,7 +83,7 @@ pub fn Session.respond(edit self, id: CallId, take request: Request) -> List<Rep
 
   if @ticket_of(id) is not none { fail Refusal.exists("an unfinished solve has the id {id}") }
   if request is :create(_) | :fork(_) | :change(_) | :solve(_)
-      and not config.has_memory_for_growth() {
+      and not config.has_memory_for_growth(working_memory) {
     fail Refusal.full("the server is short of memory")
   }
 
