@@ -1,6 +1,11 @@
-import ./samples { suite }
+import random
+import ./samples { suite, tangle }
 
-fn suite_after(changes: [Change]) -> Description { applied(Building(suite()), changes).parts.value }
+fn after(parts: Description, changes: [Change]) -> Description {
+  applied(Building(parts), changes).parts.value
+}
+
+fn suite_after(changes: [Change]) -> Description { after(suite(), changes) }
 
 test "doors open and close, and fans stop and start" {
   var expected = suite()
@@ -61,4 +66,51 @@ test "a change to the wrong kind of thing is refused" {
 test "a request can have as many changes as the limit, and no more" {
   _ = suite_after(List.filled(1_000, Change.stop("exhaust")))
   expect suite_after(List.filled(1_001, Change.stop("exhaust"))) fails :too_large(_)
+}
+
+test "a change to any opening does what it says, and nothing else" (seed: u32) {
+  var rng = random.new(seed)
+  (parts, others) = (tangle(edit rng, 5), tangle(edit rng, 5).openings)
+  for i, opening in parts.openings {
+    name = opening.name
+    other = Opening { ..others[rng.below(others.size)], name }
+    cases: List<(Change, List<Opening>)> = [
+      (:open(name), [Opening { ..opening, is_open: true }]),
+      (:close(name), [Opening { ..opening, is_open: false }]),
+      (:put_opening(other), [other]),
+      (:remove_opening(name), []),
+    ]
+
+    for (change, in_its_place) in cases {
+      openings = parts.openings[..i] + in_its_place + parts.openings[i + 1..]
+      expect after(parts, [change]) == Description { ..parts, openings }
+    }
+  }
+}
+
+test "a change to any fan does what it says, and nothing else" (seed: u32) {
+  var rng = random.new(seed)
+  parts = tangle(edit rng, 8)
+  for i, fan in parts.fans {
+    name = fan.name
+    other = Fan { ..parts.fans[rng.below(parts.fans.size)], name }
+    cases: List<(Change, List<Fan>)> = [
+      (:start(name), [Fan { ..fan, is_running: true }]),
+      (:stop(name), [Fan { ..fan, is_running: false }]),
+      (:put_fan(other), [other]),
+      (:remove_fan(name), []),
+    ]
+
+    for (change, in_its_place) in cases {
+      fans = parts.fans[..i] + in_its_place + parts.fans[i + 1..]
+      expect after(parts, [change]) == Description { ..parts, fans }
+    }
+  }
+}
+
+test "removing any room leaves the others in order" {
+  parts = Description { rooms: ["a", "b", "c", "d"] }
+  for gone in parts.rooms {
+    expect after(parts, [:remove_room(gone)]).rooms == parts.rooms.filter(room => room != gone)
+  }
 }
