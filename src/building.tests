@@ -1,3 +1,4 @@
+import json
 import ./samples { suite }
 
 fn refusal_after(spoil: fn(edit Description)) -> Refusal? {
@@ -40,4 +41,29 @@ test "a name has 1 to 64 bytes, and no control characters" {
   expect is_name(each("a", "Süd lab ~2", "\u{a0}", "é".repeat(32)))
   expect not is_name(each("", "é".repeat(32) + "a"))
   expect not is_name(each("a\n", "a\u{1f}", "a\u{7f}", "a\u{80}", "a\u{9f}"))
+}
+
+test "both ends of every opening and fan have to be places" {
+  (i, unknown) = (each(0..3), Name("roof"))
+  expect refusal_after(parts => parts.openings[i].from = unknown) is some(:invalid(_))
+  expect refusal_after(parts => parts.openings[i].to = unknown) is some(:invalid(_))
+  expect refusal_after(parts => parts.fans[i].from = unknown) is some(:invalid(_))
+  expect refusal_after(parts => parts.fans[i].to = unknown) is some(:invalid(_))
+}
+
+// Outside these, a flow could fall as its drop rises, and then there may be no one right answer.
+test "each number is read over just the range that README.md gives it" {
+  for (list, fields, low, high) in [
+    ("openings", `"coefficient":`, 0.001, 100_000.0),
+    ("openings", `"coefficient":1,"exponent":`, 0.5, 1.0),
+    ("openings", `"coefficient":1,"open_coefficient":`, 0.001, 100_000.0),
+    ("fans", `"flow":`, 0.001, 100_000.0),
+    ("fans", `"flow":1,"stall_pressure":`, 1.0, 100_000.0),
+  ] {
+    for number in [-low, 0.999 * low, low, high, 1.001 * high] {
+      link = `{"name":"link","from":"lab","to":"outside",` + "{fields}{number}" + `}`
+      text = `{"rooms":["lab"],"` + list + `":[` + link + `]}`
+      expect (json.try_decode<Description>(text) is not none) == (low <= number <= high)
+    }
+  }
 }
