@@ -38,13 +38,30 @@ spec fn is_unsafe(flow: Flow) -> Bool {
   (flow.required == :forward and flow.rate <= 0) or (flow.required == :backward and flow.rate >= 0)
 }
 
+spec fn running_the_wrong_way(solution: Solution) -> List<Name> {
+  solution.flows
+    .filter(
+      flow => (flow.required == :forward and flow.rate < -solution.tolerance)
+        or (flow.required == :backward and flow.rate > solution.tolerance)
+    )
+    .map(flow => flow.name)
+}
+
+spec fn standing_still(solution: Solution) -> List<Name> {
+  solution.flows
+    .filter(
+      flow => flow.required is not none and -solution.tolerance <= flow.rate <= solution.tolerance
+    )
+    .map(flow => flow.name)
+}
+
 pub fn not_converged() -> Report { Report { verdict: :not_converged } }
 pub fn sealed(take rooms: List<Name>) -> Report { Report { verdict: :sealed, sealed_rooms: rooms } }
 
 pub fn judge(take solution: Solution) -> Report {
   claim identical(result.solution, some(old solution))
-  claim result.reversed == names_of(old solution, :reversed)
-  claim result.stagnant == names_of(old solution, :stagnant)
+  claim result.reversed == running_the_wrong_way(old solution)
+  claim result.stagnant == standing_still(old solution)
   claim (result.verdict is :passed)
     == every flow in (old solution).flows { course_of(flow, (old solution).tolerance) is :allowed }
 
