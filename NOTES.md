@@ -8,6 +8,9 @@
   tolerance of zero fails the scenario, and is listed apart from the reversed ones.
 - **Does air pass through a stopped fan?** Here none does, as if its damper had shut. A duct that
   stays open has to be described as an opening.
+- **How long may a client leave its replies unread?** Here, once the network's buffers are full, for
+  a minute. Then it's dropped with its scenarios, even if it was only paused. With a longer time, a
+  client that sends over 32 MiB before it reads would hang for that long.
 
 ## Rules that must always hold
 1. A scenario that hasn't converged is never reported as passing.
@@ -37,6 +40,8 @@
 - A fan with a `stall_pressure` runs backward against a pressure above that.
 - There's no wind, stack effect or difference in density.
 - A line that isn't a JSON object with an integer `id`, even a blank one, closes the connection.
-- A connection may be silent for a minute, or for eight hours if it holds a scenario.
+- A connection may be silent for a minute, or for eight hours if it holds a scenario and isn't
+  partway through a line.
+- A last line that has no line ending is dropped, with no reply.
 - A client that closes its sending side still gets the results of its unfinished solves. A shutdown
   doesn't wait for solves to finish.

@@ -397,3 +397,14 @@ test "a client that's reading hears of a shutdown, whatever it's doing with its 
     expect (count_results(replies) == 40) == (unfinished_line != "" and not has_closed)
   })
 }
+
+test "a client may leave its replies unread for a minute, and then it's dropped" {
+  with_server(() => {
+    (prompt, late) = (client_that_is_behind(), client_that_is_behind())
+    Net.shutdown(prompt)
+    wait(50s)
+    expect count_results(read_to_end(prompt)) == 40
+    wait(30s)
+    expect read_to_end(late) fails _
+  })
+}
