@@ -78,7 +78,7 @@ needs under ten.
 | `passed` | It converged, and every required flow runs its way by more than the tolerance |
 | `failed` | It converged. `reversed` names the openings that run the wrong way, and `stagnant` those whose required flow is within the tolerance of zero |
 | `not_converged` | The iterations ran out |
-| `sealed` | It can't converge, as fans fill or empty the `sealed_rooms`, which have no path to the outside |
+| `sealed` | Fans fill or empty the `sealed_rooms`, which have no path to the outside, by the tolerance or more in all |
 
 Only the first two have a `solution`, with its `tolerance`, each `pressure` in `rooms`, and each
 opening's and fan's `rate` in `flows`. A negative rate runs from `to` to `from`.
@@ -95,6 +95,10 @@ in under a second if it's laid out in floors, and in about ten if its rooms are 
 
 A rate has 11 places. A building that needs one of over 92,000,000 L/s ends as `not_converged`.
 
+The server may use all of its machine's or container's memory, or what `STET_MEMORY` gives it, as in
+`STET_MEMORY=2G`. It needs at least 128 MB, and a connection at the limits above can hold 500 MB or
+more. It answers `full` once scenarios come within 64 MB of 70% of its memory.
+
 ## How sure it is
 ### Proved
 About a result:
@@ -103,9 +107,10 @@ About a result:
 - In every solution, the rooms' gaps are within the tolerance, both one by one and added up. This
   rule is **checked on every answer** from the solver, in the exact decimals that are sent, and it's
   the check that is proved.
+- The largest building has too few rates for their rounding to use up over a quarter of a tolerance.
 - A solution has the tolerance of its solve, and every room, opening and fan of its building.
-- It passes exactly when every required flow runs its way by more than the tolerance. Each one that
-  runs the wrong way or stands still is listed.
+- It passes exactly when every required flow runs its way by more than the tolerance. `reversed` and
+  `stagnant` list just the openings that the table of verdicts says.
 
 About a request, from when it has been parsed until its reply has been made:
 - One that's refused changes no scenario, and starts or cancels no solve.
@@ -131,15 +136,17 @@ About a request, from when it has been parsed until its reply has been made:
   does what it says is only tested.
 - That a valid `create`, `fork`, `change` or `solve` is accepted is only tested.
 - The solver's arithmetic isn't proved. A fault there can't yield flows that don't balance, but it
-  could yield balanced flows that are wrong.
+  could yield balanced flows that are wrong, or call a sound building `sealed` or `not_converged`.
 - The server isn't proved free of panics. One in a solve ends it with `stopped`, and one elsewhere
   in a connection closes that connection.
 
 ### Only tested
-- On drawn buildings, against plain versions of the rules: that the solver converges, that its flows
-  obey the laws above, and which sealed rooms are named.
+- On drawn buildings, against plain versions of the rules: what each change does, that the solver
+  converges, even at the finest tolerance, that its flows obey the laws above, and which sealed rooms
+  are named.
 - On drawn sequences of requests, against a plain model of a connection: each reply, where a solve
   starts, and that two clients at once never see each other's scenarios.
+- With a slow client: that a request doesn't wait behind a long line of results.
 - By examples: which buildings are valid, the limits, the timeouts, a shutdown, a solve that panics
   and a shortage of memory.
 
