@@ -289,3 +289,12 @@ test "a building converges just if its sealed gaps are under the tolerance, at a
     }
   }
 }
+
+test "a solve that starts from its own solution gives it back unaltered" {
+  var rng = random.new(each(0..20))
+  problem = problem_of(Building(tangle(edit rng, 10)))
+  first = outcome_of(problem)
+  found = first.report.solution else panic("it converged")
+  again = outcome_of(Problem { ..problem, start: Frozen.of(found.rooms) })
+  expect again == Outcome { ..first, iterations: 0 }
+}
