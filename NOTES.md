@@ -29,6 +29,8 @@
 ## Other rules
 - A solve starts from the scenario's own solution if that's of its current revision, or else from
   that of its nearest ancestor that has one, or else from its own older one, or else from 0 Pa.
+- Where a fine tolerance needs it, rates come from more places than the pressures are sent with.
+  Solving that scenario again may then take a step, and move them within the tolerance.
 - A released scenario's parent becomes the parent of its forks, and its handle can be used again.
   Its unfinished solves carry on.
 - Revisions count up across all of a connection's scenarios, and are never used twice.

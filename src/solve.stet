@@ -53,7 +53,7 @@ pub fn solve<E>(problem: Problem, on_progress: fn(Int, F64) fails E) -> Outcome?
       return Outcome { iterations, imbalance, report }
     }
 
-    estimate = try cores.compute(() => solver.step(estimate))
+    estimate = try cores.compute(() => solver.round_off(solver.step(estimate), problem.tolerance))
     iterations += 1
   }
 }

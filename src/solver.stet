@@ -122,6 +122,14 @@ pub fn Solver.step(self, last: Estimate) -> Estimate {
   )
 }
 
+// Only the rounded pressures are sent and kept, so it's best if an answer's flows follow from just
+// those. This drops the rest, unless that would cost over half of what's left of the tolerance.
+pub fn Solver.round_off(self, take fine: Estimate, tolerance: Tolerance) -> Estimate {
+  rough =
+    @estimate(fine.pressures.map(each => Pressure { rounded: each.rounded }), fine.wanted_flows)
+  if rough.imbalance() <= (fine.imbalance() + F64(tolerance)) / 2.0 { rough } else { fine }
+}
+
 fn drop_along(link: Link, pressures: [Pressure]) -> F64 {
   (from, to) = (pressures[link.from], pressures[link.to])
   (from.rounded - to.rounded) + (from.rest - to.rest)
