@@ -12,9 +12,9 @@
   a minute. Then it's dropped with its scenarios, even if it was only paused. With a longer time, a
   client that sends over 32 MiB before it reads would hang for that long.
 - **Should each client have a share of the memory?** Here they all draw on the same, so one can get
-  the others refused with `full`. A solve's working memory isn't set aside in advance either. So on a
-  nearly full server, several of the hardest solves can get a connection reset as it handles a large
-  request or reply. Shares would prevent both, but would refuse some work that fits today.
+  the others refused with `full`. What's kept free for work is shared too. So on a nearly full server,
+  many large requests or solves at once can still get a connection reset. Shares would prevent both,
+  but would refuse some work that fits today.
 
 ## Rules that must always hold
 1. A scenario that hasn't converged is never reported as passing.

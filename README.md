@@ -96,8 +96,8 @@ in under a second if it's laid out in floors, and in about ten if its rooms are 
 A rate has 11 places. A building that needs one of over 92,000,000 L/s ends as `not_converged`.
 
 The server may use all of its machine's or container's memory, or what `STET_MEMORY` gives it, as in
-`STET_MEMORY=2G`. It needs at least 128 MB, and a connection at the limits above can hold 500 MB or
-more. It answers `full` once scenarios come within 64 MB of 70% of its memory.
+`STET_MEMORY=2G`. It needs at least 256 MB, and a connection at the limits above can hold 500 MB or
+more. It answers `full` once scenarios come within 128 MB of 70% of its memory.
 
 ## How sure it is
 ### Proved

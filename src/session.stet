@@ -13,9 +13,9 @@ import ./workspace { LastSolution, Scenario, Workspace }
 
 pub const max_unfinished = 100
 
-// Scenarios have to leave this much free, to read, solve and send the largest building. A
-// connection that runs out of memory is reset, and its scenarios are lost.
-const working_memory = 64 << 20
+// A connection that runs out of memory is reset and loses its scenarios, so they have to leave this
+// much free. Reading and sending the largest building takes about 50 MB, and eight solves as much.
+const working_memory = 128 << 20
 
 // A solve is of its scenario as that was when it was asked for.
 data Unfinished { id: CallId, scenario: Name, revision: Int, started_from: Name? }

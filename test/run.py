@@ -305,6 +305,6 @@ run([
     the_longest_line,
     a_shutdown_during_a_solve,
 ])
-run([a_server_short_of_memory_refuses_to_grow_and_keeps_what_it_has], STET_MEMORY="128M")
+run([a_server_short_of_memory_refuses_to_grow_and_keeps_what_it_has], STET_MEMORY="256M")
 run([the_largest_building_is_refused_when_memory_is_short], STET_MEMORY="256M")
-run([however_memory_is_filled_there_is_room_to_serve_the_largest_scenario], STET_MEMORY="192M")
+run([however_memory_is_filled_there_is_room_to_serve_the_largest_scenario], STET_MEMORY="256M")
