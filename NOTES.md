@@ -1,20 +1,7 @@
 # Notes
 
 ## Open questions about the spec
-- **Who may use a handle, and for how long?** The spec doesn't say. Here a handle belongs to the
-  connection that made it, and ends with it. So there is no sign-in, and nothing is saved.
-- **Does a door pass if no air moves through it?** The spec only lists flows that run the wrong
-  way. But still air doesn't contain a laboratory, so here a required flow that is within the
-  tolerance of zero fails the scenario, and is listed apart from the reversed ones.
-- **Does air pass through a stopped fan?** Here none does, as if its damper had shut. A duct that
-  stays open has to be described as an opening.
-- **How long may a client leave its replies unread?** Here, once the network's buffers are full, for
-  a minute. Then it's dropped with its scenarios, even if it was only paused. With a longer time, a
-  client that sends over 32 MiB before it reads would hang for that long.
-- **Should each client have a share of the memory?** Here they all draw on the same, so one can get
-  the others refused with `full`. What's kept free for work is shared too. So on a nearly full server,
-  many large requests or solves at once can still get a connection reset. Shares would prevent both,
-  but would refuse some work that fits today.
+None.
 
 ## Rules that must always hold
 1. A scenario that hasn't converged is never reported as passing.
@@ -25,6 +12,9 @@
    every such door is listed.
 5. An answer for an earlier version of a scenario is never taken for the current one's.
 6. A request that is refused changes nothing.
+7. A study passes only if every one of its cases converged and passed, with none left out.
+8. No case that passed or failed has a lower required rate through an opening than its `worst` gives.
+9. A study alters no scenario.
 
 ## Other rules
 - A solve starts from the scenario's own solution if that's of its current revision, or else from
@@ -46,8 +36,14 @@
 - A fan with a `stall_pressure` runs backward against a pressure above that.
 - There's no wind, stack effect or difference in density.
 - A line that isn't a JSON object with an integer `id`, even a blank one, closes the connection.
-- A connection may be silent for a minute, or for eight hours if it holds a scenario and isn't
-  partway through a line.
+- A connection may be silent for a minute. Unless it's partway through a line, that's eight hours if
+  it holds a scenario, and it isn't dropped while a solve or a study is unfinished.
 - A last line that has no line ending is dropped, with no reply.
 - A client that closes its sending side still gets the results of its unfinished solves. A shutdown
   doesn't wait for solves to finish.
+- A case's `changes` may be empty, but can't be left out.
+- The limit of 1,000 cases is on those that a request lists. It doesn't count `as is` or the defaults.
+- A study's list of cases is checked at once, but their changes only when its turn comes to run. So
+  that refusal may follow the replies to later requests, and until then the study is unfinished.
+- An opening takes its place in `worst` from the first case that passed or failed in which it has a
+  required direction. A case in which it has none doesn't count for it.

@@ -99,6 +99,14 @@ The server may use all of its machine's or container's memory, or what `STET_MEM
 `STET_MEMORY=2G`. It needs at least 256 MB, and a connection at the limits above can hold 500 MB or
 more. It answers `full` once scenarios come within 128 MB of 70% of its memory.
 
+Clients have no shares of that memory, so one can get the others refused with `full`. What's kept
+free for work is shared too. On a nearly full server, many large requests or solves at once can get
+a connection reset, even one that asked for little, and its scenarios are then lost.
+
+Once the network's buffers are full, replies may go unread for a minute. Then the client is dropped,
+even if it was only paused, and loses its scenarios and its unfinished work. One that sends over
+32 MiB before it reads can hang until that happens.
+
 ## How sure it is
 ### Proved
 About a result:
