@@ -1,4 +1,5 @@
 // The small changes that a client can make to a building.
+import json { Json }
 import ./building { Building, Description, Fan, Name, Opening }
 import ./refusal { Refusal }
 
@@ -16,6 +17,8 @@ pub type Change =
   | remove_fan(Name)
   | add_room(Name)
   | remove_room(Name)
+
+pub Change is Json
 
 // The changes are made in order, and only the end result has to make sense.
 pub fn applied(original: Building, changes: [Change]) -> Building fails Refusal {

@@ -21,3 +21,16 @@ pub fn Refusal.code_and_message(self) -> (Str, Str) {
     :stopped(message) => ("stopped", message)
   }
 }
+
+pub fn Refusal.prefixed(self, prefix: Str) -> Refusal {
+  match self {
+    :invalid(message) => :invalid(prefix + message)
+    :not_found(message) => :not_found(prefix + message)
+    :exists(message) => :exists(prefix + message)
+    :too_large(message) => :too_large(prefix + message)
+    :full(message) => :full(prefix + message)
+    :busy(message) => :busy(prefix + message)
+    :canceled(message) => :canceled(prefix + message)
+    :stopped(message) => :stopped(prefix + message)
+  }
+}

@@ -1,6 +1,9 @@
-// Buildings that several modules' tests use.
+// Buildings and cases that several modules' tests use.
+import json
 import random
-import ./building { Description, Fan, Opening }
+import ./building { Description, Fan, Name, Opening }
+import ./cases { ListedCase }
+import ./changes { Change }
 
 // Air is blown into a corridor, and drawn through a door into a laboratory and out by its exhaust.
 // Both rooms also leak to the outside.
@@ -69,4 +72,8 @@ pub fn tangle(edit rng: random.Rng, room_count: Size) -> Description {
   }
 
   parts
+}
+
+pub fn case_of(name: Name, changes: List<Change>) -> ListedCase {
+  ListedCase { name, changes: json.encode_raw(changes) }
 }
