@@ -1,15 +1,29 @@
-// The solves of one connection run in tasks of their own. They get their work from a board and
+// A connection's solves and studies run in tasks of their own. They get their work from a board and
 // post their news to it, so only the connection's task touches the scenarios or the socket.
 import tasks
+import ./cases { Cases }
+import ./refusal { Refusal }
 import ./solve { answers, Outcome, Problem, solve }
+import ./study { CaseReport, study }
+import ./summary { Summary }
 
 const max_running = 8  // The others wait their turn.
 
 pub type Ticket = distinct Int
-pub data Job { ticket: Ticket, problem: Problem }
 
-// A job posts its progress, and then one of the other two.
-pub type News = progress(iteration: Int, imbalance: F64) | finished(Outcome) | stopped(reason: Text)
+// A job is a study if it has cases, and otherwise a solve.
+pub data Job { ticket: Ticket, problem: Problem, cases: Cases? = none }
+
+// A solve posts its progress and a study its cases, and then either posts one ending.
+pub type News =
+  | progress(iteration: Int, imbalance: F64)
+  | finished(Outcome)
+  | case(CaseReport)
+  | studied(Summary)
+  | refused(Refusal)  // A study has a case whose changes can't be made.
+  | stopped(reason: Text)
+
+pub fn News.is_ending(self) -> Bool { self is not :progress(_, _) | :case(_) }
 
 pub shared port Jobs = Board {
   submit,
@@ -64,10 +78,10 @@ pub fn Board.post(edit self, ticket: Ticket, take news: News) {
   }
 
   // Nothing follows a job's ending.
-  claim if old news is not :progress(_, _) { not @is_wanted(ticket) }
+  claim if (old news).is_ending() { not @is_wanted(ticket) }
 
   if not @is_wanted(ticket) { return }
-  if news is not :progress(_, _) { @wanted.swap_remove(ticket) }
+  if news.is_ending() { @wanted.swap_remove(ticket) }
   @news.push_back((ticket, news))
   @changed.wake_all()
 }
@@ -108,12 +122,27 @@ fn run(job: Job) {
     posted == job.ticket and if news is :finished(ended) { answers(ended, job.problem) }
   }
 
-  Job { ticket, problem } = job
-  outcome = tasks.cancel_when(
-    () => solve(problem, (step, imbalance) => Jobs.post(ticket, :progress(step, imbalance))),
+  Job { ticket, problem, cases } = job
+  ending = tasks.cancel_when(
+    () => match cases {
+      some(chosen) => run_study(ticket, problem, chosen)
+      none => run_solve(ticket, problem)
+    },
     () => {
       _ = Jobs.notify().wait_until(() => not Jobs.is_wanted(ticket))
     },
   )
-  Jobs.post(ticket, if outcome is some(ended) { :finished(ended) } else { :stopped("interrupted") })
+  Jobs.post(ticket, ending else :stopped("interrupted"))
+}
+
+fn run_solve(ticket: Ticket, problem: Problem) -> News? {
+  :finished(try solve(problem, (step, imbalance) => Jobs.post(ticket, :progress(step, imbalance))))
+}
+
+fn run_study(ticket: Ticket, problem: Problem, cases: Cases) -> News? {
+  summary = study(problem, cases, case => Jobs.post(ticket, :case(case))) catch e {
+    return :refused(e)
+  }
+
+  :studied(try summary)
 }

@@ -5,12 +5,14 @@ import random
 import streams
 import tasks
 import server/scenarios { checkpoint, send_sigterm, wait, write_bytes }
+import ./building { Description, Fan, Opening }
+import ./cases { ListedCase }
 import ./changes { Change }
 import ./model { draw_request, Model, without_message }
 import ./protocol {
-  Cancel, Create, Done, Edit, Fork, Goodbye, Refused, Reply, Request, Solve, Solved, Target,
+  Cancel, Create, Done, Edit, Fork, Goodbye, Refused, Reply, Request, Solve, Solved, Study, Target,
 }
-import ./samples { suite }
+import ./samples { case_of, suite }
 
 with scenarios
 
@@ -406,5 +408,202 @@ test "a client may leave its replies unread for a minute, and then it's dropped"
     expect count_results(read_to_end(prompt)) == 40
     wait(30s)
     expect read_to_end(late) fails _
+  })
+}
+
+fn one_lab() -> Description {
+  Description {
+    rooms: ["corridor", "lab"],
+    openings: [
+      Opening { name: "facade", from: "outside", to: "corridor", coefficient: 10.0, exponent: 1.0 },
+      Opening {
+        name: "door",
+        from: "corridor",
+        to: "lab",
+        coefficient: 10.0,
+        open_coefficient: 1000.0,
+        required: :forward,
+      },
+    ],
+    fans: [
+      Fan { name: "supply", from: "outside", to: "lab", flow: 100.0 },
+      Fan { name: "exhaust", from: "lab", to: "outside", flow: 150.0 },
+    ],
+  }
+}
+
+fn create_b(building: Description) -> Request { :create(Create { id: 1, scenario: "b", building }) }
+
+fn study(id: Int, scenario: Str, cases: List<ListedCase>? = none) -> Request {
+  :study(Study { id, scenario, cases })
+}
+
+fn setback() -> ListedCase {
+  case_of("setback", [:put_fan(Fan { ..one_lab().fans[1], flow: 120.0 })])
+}
+
+fn hundredths(value: F64) -> F64 { (value * 100.0).round() / 100.0 + 0.0 }
+
+// Has a line for each case, each ending and each worst rate. It leaves out each `ok`.
+fn digest(replies: [Reply]) -> List<Text> {
+  var lines = List<Text>()
+  for reply in replies {
+    match reply {
+      :ok(_) => {}
+      :case(ended) => {
+        case = ended.report.value
+        var line = "{case.number}/{case.total} {case.name}: {case.verdict.name}"
+        for name in case.reversed else [] { line += ", {name} reversed" }
+        for name in case.stagnant else [] { line += ", {name} stagnant" }
+        for name in case.sealed_rooms else [] { line += ", {name}" }
+        lines.push(line)
+      }
+      :study(studied) => {
+        lines.push("{studied.scenario} at revision {studied.revision}: {studied.verdict.name}")
+        for each in studied.worst {
+          lines.push(
+            "{each.name} in {each.case}: {hundredths(F64(each.rate))} L/s, {hundredths(each.drop)} Pa"
+          )
+        }
+      }
+      else => lines.push(reply.line())
+    }
+  }
+
+  lines
+}
+
+const study_of_b: List<Text> = [
+  "1/4 as is: passed",
+  "2/4 stop supply: passed",
+  "3/4 stop exhaust: failed, door reversed",
+  "4/4 open door: passed",
+  "b at revision 1: failed",
+  "door in stop exhaust: -100 L/s, -100 Pa",
+]
+
+test "a study finds a door's worst case, whichever way the door is described" {
+  var parts = one_lab()
+  if each(false, true) {
+    parts.openings[1] = Opening {
+      ..parts.openings[1],
+      from: "lab",
+      to: "corridor",
+      required: :backward,
+    }
+  }
+
+  with_server(() => {
+    text = send("ann", lines_of([create_b(parts), study(2, "b")]))
+    expect digest(replies_in(text)) == study_of_b
+    expect text.contains(
+      `"counts":{"passed":3,"failed":1,"not_converged":0,"sealed":0},"worst":[{"name":"door","case":"stop exhaust","rate":-`
+    )
+  })
+}
+
+test "a study has no case for a fan that's stopped or a door that's open" {
+  with_server(() => {
+    _ = call("ann", [create_b(one_lab()), fork(2, "f", "b", [:stop("supply"), :open("door")])])
+    expect digest(call("ann", [study(3, "f")])) == [
+      "1/2 as is: passed",
+      "2/2 stop exhaust: failed, door stagnant",
+      "f at revision 2: failed",
+      "door in stop exhaust: 0 L/s, 0 Pa",
+    ]
+  })
+}
+
+test "each listed case of a study changes the scenario afresh" {
+  with_server(() => {
+    expect digest(call("ann", [create_b(one_lab()), study(2, "b", [setback()])])) == [
+      "1/2 as is: passed",
+      "2/2 setback: passed",
+      "b at revision 1: passed",
+      "door in setback: 20 L/s, 4 Pa",
+    ]
+
+    hatch = Opening {
+      name: "hatch",
+      from: "corridor",
+      to: "lab",
+      coefficient: 15.0,
+      required: :forward,
+    }
+
+    power_cut = case_of("power cut", [:stop("supply"), :stop("exhaust")])
+    new_hatch = case_of("new hatch", [:put_opening(hatch)])
+    expect digest(call("ann", [study(3, "b", [power_cut, setback(), new_hatch])])) == [
+      "1/4 as is: passed",
+      "2/4 power cut: failed, door stagnant",
+      "3/4 setback: passed",
+      "4/4 new hatch: passed",
+      "b at revision 1: failed",
+      "door in power cut: 0 L/s, 0 Pa",
+      "hatch in new hatch: 30 L/s, 4 Pa",
+    ]
+  })
+}
+
+test "a study with sealed cases is incomplete" {
+  fans: List<Fan> = [
+    Fan { name: "in", from: "outside", to: "store", flow: 50.0 },
+    Fan { name: "out", from: "store", to: "outside", flow: 50.0 },
+  ]
+
+  with_server(() => {
+    _ = call("ann", [create_b(Description { rooms: ["store"], fans })])
+    expect send("ann", `{"id":2,"op":"study","scenario":"b"}` + "\n").lines() == [
+      `{"type":"case","id":2,"number":1,"total":3,"name":"as is","verdict":"passed",`
+        + `"reversed":[],"stagnant":[]}`,
+      `{"type":"case","id":2,"number":2,"total":3,"name":"stop in","verdict":"sealed",`
+        + `"sealed_rooms":["store"]}`,
+      `{"type":"case","id":2,"number":3,"total":3,"name":"stop out","verdict":"sealed",`
+        + `"sealed_rooms":["store"]}`,
+      `{"type":"study","id":2,"scenario":"b","revision":1,"verdict":"incomplete",`
+        + `"counts":{"passed":1,"failed":0,"not_converged":0,"sealed":2},"worst":[]}`,
+    ]
+  })
+}
+
+test "a study whose cases don't converge is incomplete" {
+  with_server(() => {
+    hasty = Request.study(Study { id: 2, scenario: "b", max_iterations: 0 })
+    expect digest(call("ann", [create_b(one_lab()), hasty])) == [
+      "1/4 as is: not_converged",
+      "2/4 stop supply: not_converged",
+      "3/4 stop exhaust: not_converged",
+      "4/4 open door: not_converged",
+      "b at revision 1: incomplete",
+    ]
+  })
+}
+
+test "a study with a bad case gets only an error, and leaves its id free" {
+  with_server(() => {
+    _ = call("ann", [create_b(one_lab())])
+    expect call("ann", [study(2, "b", [setback(), case_of("typo", [:stop("exhuast")])])])
+        is [:error(Refused { id: 2, code: "not_found", message })]
+      and message.contains("typo")
+    expect call("ann", [study(2, "b", [setback(), setback()])])
+      is [:error(Refused { id: 2, code: "invalid", .. })]
+    expect call("ann", [study(2, "b", some([]))])
+      is [:error(Refused { id: 2, code: "invalid", .. })]
+  })
+}
+
+test "a study is of its scenario at the time, and uses no revision and keeps no solution" {
+  with_server(() => {
+    _ = call("ann", [create_b(one_lab())])
+    replies = simulate(only: [], () => {
+      call("ann", [
+        study(2, "b"),
+        :change(Edit { id: 3, scenario: "b", changes: [:stop("exhaust")] }),
+      ])
+    })
+
+    expect replies.has(:ok(Done { id: 3, revision: 2 })) and digest(replies) == study_of_b
+    solved = result_of(4, call("ann", [solve(4, "b")]))
+    expect solved.report.value.verdict is :failed and solved.started_from is none
   })
 }

@@ -119,6 +119,7 @@ fn Model.carry_out(edit self, id: CallId, request: Request) -> List<Reply> {
       @solves[id] = Running { call, scenario, started_from, start }
       []
     }
+    :study(_) => panic("no study is drawn")
     :cancel(call) => {
       if @solves.swap_remove(call.solve) is none { fail Code { code: "not_found" } }
       [error(call.solve, "canceled"), :ok(Done { id })]

@@ -2,11 +2,17 @@
 import format { Flat }
 import json { Json }
 import ./building { Description, Name }
+import ./cases { ListedCase }
 import ./changes { Change }
 import ./refusal { Refusal }
 import ./report { Report }
 import ./solution { Tolerance }
 import ./solve { IterationLimit }
+import ./study { CaseReport }
+import ./summary { Counts, StudyVerdict, Worst }
+
+const default_tolerance: Tolerance = 0.001
+const default_max_iterations: IterationLimit = 50
 
 // The client gives each request an id, which every reply to it repeats.
 pub type CallId = Int
@@ -16,6 +22,7 @@ pub type Request =
   | fork(Fork)
   | change(Edit)
   | solve(Solve)
+  | study(Study)
   | cancel(Cancel)
   | describe(Target)
   | release(Target)
@@ -29,8 +36,16 @@ pub data Edit { id: CallId, scenario: Name, changes: List<Change> }
 pub data Solve {
   id: CallId,
   scenario: Name,
-  tolerance: Tolerance = 0.001,
-  max_iterations: IterationLimit = 50,
+  tolerance: Tolerance = default_tolerance,
+  max_iterations: IterationLimit = default_max_iterations,
+}
+
+pub data Study {
+  id: CallId,
+  scenario: Name,
+  cases: List<ListedCase>? = none,
+  tolerance: Tolerance = default_tolerance,
+  max_iterations: IterationLimit = default_max_iterations,
 }
 
 pub data Cancel { id: CallId, solve: CallId }
@@ -40,6 +55,8 @@ pub type Reply =
   | ok(Done)
   | progress(Progress)
   | result(Solved)
+  | case(CaseEnded)
+  | study(Studied)
   | scenario(Described)
   | error(Refused)
   | goodbye(Goodbye)
@@ -58,6 +75,17 @@ pub data Solved {
   iterations: Int,
   imbalance: F64,
   report: Flat<Report>,
+}
+
+pub data CaseEnded { id: CallId, report: Flat<CaseReport> }
+
+pub data Studied {
+  id: CallId,
+  scenario: Name,
+  revision: Int,
+  verdict: StudyVerdict,
+  counts: Counts,
+  worst: List<Worst>,
 }
 
 pub data Described {

@@ -2,9 +2,11 @@
 import format { Flat }
 import server/config
 import ./building { Building, Name }
+import ./cases { Cases }
 import ./jobs { Job, Jobs, News, Ticket }
 import ./protocol {
-  CallId, Create, Described, Done, Edit, Fork, Progress, Reply, Request, Solve, Solved,
+  CallId, CaseEnded, Create, Described, Done, Edit, Fork, Progress, Reply, Request, Solve, Solved,
+  Studied, Study,
 }
 import ./refusal { Refusal }
 import ./solution { Room }
@@ -17,7 +19,7 @@ pub const max_unfinished = 100
 // much free. Reading and sending the largest building takes about 50 MB, and eight solves as much.
 const working_memory = 128 << 20
 
-// A solve is of its scenario as that was when it was asked for.
+// A solve is of its scenario as that was when it was asked for. A study counts as a solve here.
 data Unfinished { id: CallId, scenario: Name, revision: Int, started_from: Name? }
 
 pub type Session {
@@ -55,7 +57,7 @@ pub fn Session.respond(edit self, id: CallId, take request: Request) -> List<Rep
     match old request {
       :describe(call) | :release(call) => succeeds == (old @workspace).scenarios.has(call.scenario)
       :cancel(call) => succeeds == any _, other in old @unfinished { other.id == call.solve }
-      :create(_) | :fork(_) | :change(_) | :solve(_) => true
+      :create(_) | :fork(_) | :change(_) | :solve(_) | :study(_) => true
     }
   }
 
@@ -64,14 +66,13 @@ pub fn Session.respond(edit self, id: CallId, take request: Request) -> List<Rep
   claim if succeeds { has_right_solves(id, old request, old self, self) }
   claim if succeeds { has_right_replies(id, old request, @workspace, result) }
 
-  // A solve becomes one job, with the client's building, tolerance and limit on iterations.
+  // A solve or a study becomes one job, with the client's building, cases, tolerance and limit on
+  // iterations.
   claim before Jobs.submit(job) {
-    old request is :solve(call)
-      and is_problem_for(call, old @workspace, job.problem)
-      and job.ticket == old @last_ticket + 1
+    is_job_for(old request, old @workspace, job) and job.ticket == old @last_ticket + 1
   }
 
-  claim if succeeds and old request is :solve(_) { Jobs.submit.calls.size == 1 }
+  claim if succeeds and old request is :solve(_) | :study(_) { Jobs.submit.calls.size == 1 }
 
   // A cancel stops the job of the solve that it names.
   claim before Jobs.cancel(ticket) {
@@ -82,7 +83,7 @@ pub fn Session.respond(edit self, id: CallId, take request: Request) -> List<Rep
   claim never uses Jobs except [Jobs.submit, Jobs.cancel]
 
   if @ticket_of(id) is not none { fail Refusal.exists("an unfinished solve has the id {id}") }
-  if request is :create(_) | :fork(_) | :change(_) | :solve(_)
+  if request is :create(_) | :fork(_) | :change(_) | :solve(_) | :study(_)
       and not config.has_memory_for_growth(working_memory) {
     fail Refusal.full("the server is short of memory")
   }
@@ -101,7 +102,11 @@ pub fn Session.respond(edit self, id: CallId, take request: Request) -> List<Rep
       [:ok(Done { id, revision })]
     }
     :solve(call) => {
-      @begin_solve(id, call)
+      @begin_job(id, call, cases: none)
+      []
+    }
+    :study(Study { scenario, cases, tolerance, max_iterations, .. }) => {
+      @begin_job(id, Solve { id, scenario, tolerance, max_iterations }, Cases(cases))
       []
     }
     :cancel(call) => {
@@ -140,7 +145,7 @@ fn Session.describe(self, id: CallId, name: Name) -> Reply {
   })
 }
 
-fn Session.begin_solve(edit self, id: CallId, call: Solve) {
+fn Session.begin_job(edit self, id: CallId, call: Solve, take cases: Cases?) {
   proved require every _, other in @unfinished { other.id != id }
 
   Solve { scenario: name, tolerance, max_iterations, .. } = call
@@ -159,7 +164,7 @@ fn Session.begin_solve(edit self, id: CallId, call: Solve) {
   }
 
   problem = Problem { building: scenario.building, start: start?.rooms, tolerance, max_iterations }
-  Jobs.submit(Job { ticket: @last_ticket, problem })
+  Jobs.submit(Job { ticket: @last_ticket, problem, cases })
 }
 
 fn Session.cancel(edit self, id: CallId) {
@@ -184,15 +189,25 @@ pub fn Session.hear(edit self, ticket: Ticket, take news: News) -> Reply {
           identical(@workspace, old @workspace)
         }
 
-  // Anything but progress ends this solve, and no other.
-  claim @unfinished.get(ticket) == if old news is :progress(_, _) { asked } else { none }
+  // Anything but progress or a case ends this solve, and no other.
+  claim @unfinished.get(ticket) == if old news is :progress(_, _) | :case(_) { asked } else { none }
   claim keeps_solves_other_than(ticket, old self, self)
 
   call = copy @unfinished[ticket]
-  if news is not :progress(_, _) { @unfinished.swap_remove(ticket) }
+  if news.is_ending() { @unfinished.swap_remove(ticket) }
   match take news {
     :progress(iteration, imbalance) => :progress(Progress { id: call.id, iteration, imbalance })
     :finished(outcome) => @finish(call, outcome)
+    :case(report) => :case(CaseEnded { id: call.id, report: Flat(report) })
+    :studied(summary) => :study(Studied {
+      id: call.id,
+      scenario: call.scenario,
+      revision: call.revision,
+      verdict: summary.verdict(),
+      counts: summary.counts,
+      worst: summary.worst.values(),
+    })
+    :refused(refusal) => protocol.refused(call.id, refusal)
     :stopped(reason) => protocol.refused(call.id, :stopped("the solve was stopped: {reason}"))
   }
 }
@@ -223,18 +238,19 @@ spec fn has_right_scenarios(request: Request, before: Workspace, after: Workspac
     :fork(call) => workspace.is_forked(call.scenario, call.parent, call.changes, before, after)
     :change(call) => workspace.is_changed(call.scenario, call.changes, before, after)
     :release(call) => workspace.is_released(call.scenario, before, after)
-    :solve(_) | :cancel(_) | :describe(_) => identical(after, before)
+    :solve(_) | :study(_) | :cancel(_) | :describe(_) => identical(after, before)
   }
 }
 
 spec fn has_right_solves(id: CallId, request: Request, before: Session, after: Session) -> Bool {
   match request {
-    :solve(call) => after.last_ticket == before.last_ticket + 1
+    :solve(Solve { scenario, .. }) | :study(Study { scenario, .. }) => after.last_ticket
+        == before.last_ticket + 1
       and keeps_solves_other_than(after.last_ticket, before, after)
       and after.unfinished.get(after.last_ticket) is some(added)
       and added.id == id
-      and added.scenario == call.scenario
-      and added.revision == before.workspace.scenarios.get(call.scenario)?.revision
+      and added.scenario == scenario
+      and added.revision == before.workspace.scenarios.get(scenario)?.revision
     :cancel(call) => every ticket: Ticket {
       was = before.unfinished.get(ticket)
       after.unfinished.get(ticket) == if was?.id == call.solve { none } else { was }
@@ -264,7 +280,7 @@ spec fn has_right_replies(
         and done.id == id
         and done.revision == after.scenarios.get(scenario)?.revision
     }
-    :solve(_) => replies.is_empty()
+    :solve(_) | :study(_) => replies.is_empty()
     :cancel(call) =>
       replies is [:error(ending), :ok(done)] and ending.id == call.solve and done.id == id
     :describe(call) => replies is [:scenario(shown)]
@@ -275,6 +291,22 @@ spec fn has_right_replies(
       and shown.parent == scenario.parent
       and identical(shown.building, scenario.building.parts.value)
     :release(_) => replies is [:ok(done)] and done.id == id
+  }
+}
+
+spec fn is_job_for(request: Request, before: Workspace, job: Job) -> Bool {
+  match request {
+    :solve(call) => is_problem_for(call, before, job.problem) and job.cases is none
+    :study(Study { id, scenario, cases, tolerance, max_iterations }) => is_problem_for(
+      Solve { id, scenario, tolerance, max_iterations },
+      before,
+      job.problem,
+    )
+      and match cases {
+        some(given) => job.cases is some(:listed(listed)) and identical(listed, given)
+        none => job.cases is some(:defaults)
+      }
+    else => false
   }
 }
 
@@ -297,7 +329,16 @@ spec fn is_reply_for(call: Unfinished, news: News, reply: Reply) -> Bool {
       and solved.iterations == outcome.iterations
       and identical(solved.imbalance, outcome.imbalance)
       and identical(solved.report.value, outcome.report)
-    :stopped(_) => reply is :error(ending) and ending.id == call.id
+    :case(report) =>
+      reply is :case(ended) and ended.id == call.id and identical(ended.report.value, report)
+    :studied(summary) => reply is :study(studied)
+      and studied.id == call.id
+      and studied.scenario == call.scenario
+      and studied.revision == call.revision
+      and studied.verdict == summary.verdict()
+      and studied.counts == summary.counts
+      and identical(studied.worst, summary.worst.values())
+    :refused(_) | :stopped(_) => reply is :error(ending) and ending.id == call.id
   }
 }
 
