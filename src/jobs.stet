@@ -33,6 +33,7 @@ pub shared port Jobs = Board {
   post,
   next_news,
   has_news,
+  has_news_of,
   notify,
 }
 
@@ -87,22 +88,24 @@ pub fn Board.post(edit self, ticket: Ticket, take news: News) {
 }
 
 // No job starts while there's news to send, so results don't pile up for a client that isn't
-// reading.
+// reading. Cases don't count, since a study has only one here at a time, and may always have one.
 pub fn Board.next_job(edit self) -> Job? {
   claim if result is some(job) { identical((old @waiting).items(), [job] + @waiting.items()) }
 
-  if @has_news() { none } else { @waiting.pop_front() }
+  if @news.any(item => item.1 is not :case(_)) { none } else { @waiting.pop_front() }
 }
 
 pub fn Board.next_news(edit self) -> (Ticket, News)? {
   claim if result is some(item) { identical((old @news).items(), [item] + @news.items()) }
 
-  if @news.size == 1 and not @waiting.is_empty() { @changed.wake_all() }
-  @news.pop_front()
+  next = try @news.pop_front()
+  if next.1 is :case(_) or not @waiting.is_empty() { @changed.wake_all() }
+  next
 }
 
 pub fn Board.is_wanted(self, ticket: Ticket) -> Bool { @wanted.has(ticket) }
 pub fn Board.has_news(self) -> Bool { not @news.is_empty() }
+pub fn Board.has_news_of(self, ticket: Ticket) -> Bool { @news.any(item => item.0 == ticket) }
 pub fn Board.notify(self) -> tasks.Notify { @changed }
 
 // Works on the jobs that are submitted, until it's canceled.
@@ -140,9 +143,12 @@ fn run_solve(ticket: Ticket, problem: Problem) -> News? {
 }
 
 fn run_study(ticket: Ticket, problem: Problem, cases: Cases) -> News? {
-  summary = study(problem, cases, case => Jobs.post(ticket, :case(case))) catch e {
-    return :refused(e)
-  }
-
+  summary = study(problem, cases, case => post_case(ticket, case)) catch e { return :refused(e) }
   :studied(try summary)
+}
+
+// Returns once the case has been taken for sending, so a study keeps to its reader's pace.
+fn post_case(ticket: Ticket, take case: CaseReport) {
+  Jobs.post(ticket, :case(case))
+  _ = Jobs.notify().wait_until(() => not Jobs.has_news_of(ticket))
 }

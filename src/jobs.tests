@@ -1,14 +1,18 @@
 import ./building { Building }
-import ./samples { suite }
+import ./samples { case_of, suite }
 
 with Jobs = Board()
 
-// Submits a job, and returns its news up to its ending.
-fn news_of(ticket: Ticket) -> List<News> {
+fn submit(ticket: Ticket, cases: Cases?) {
   problem = Problem { building: Building(suite()), tolerance: 0.001, max_iterations: 50 }
-  Jobs.submit(Job { ticket, problem })
+  Jobs.submit(Job { ticket, problem, cases })
+}
+
+// Submits a job, and returns its news up to its ending.
+fn news_of(ticket: Ticket, cases: Cases? = none) -> List<News> {
+  submit(ticket, cases)
   var heard = List<News>()
-  while heard.last() is none | some(:progress(_, _)) {
+  while heard.last() is none | some(:progress(_, _) | :case(_)) {
     expect Jobs.notify().wait_until(() => Jobs.has_news())
     (posted, news) = Jobs.next_news() else panic("there's news")
     expect posted == ticket
@@ -19,9 +23,42 @@ fn news_of(ticket: Ticket) -> List<News> {
 }
 
 test "a job that panics still has one ending, and later jobs are run" {
+  cases: Cases? = if each(false, true) { :defaults } else { none }
   _ = tasks.cancel_when(() => {
-    _ = simulate(only: [:task_panic], () => news_of(1))
+    _ = simulate(only: [:task_panic], () => news_of(1, cases))
     expect news_of(2) is [.., :finished(outcome)] and outcome.report.verdict is :passed
     expect not Jobs.has_news()
   }, work)
+}
+
+test "a study has only one case waiting to be sent, however long that takes" {
+  _ = tasks.cancel_when(() => {
+    submit(1, :defaults)
+    for number in 1..=5 {
+      _ = tasks.sleep(1m)
+      expect Jobs.next_news() is some((_, :case(case))) and case.number == number
+      expect not Jobs.has_news()
+    }
+  }, work)
+}
+
+test "a solve doesn't wait for studies to end, though their reader is slow" {
+  _ = tasks.cancel_when(
+    () => simulate(only: [], () => {
+      cases = Cases(List.filled_by(30, i => case_of("{i}", []))) catch _ { panic("they're valid") }
+      submit(1, cases)
+      submit(2, cases)
+      _ = tasks.sleep(1s)
+      submit(3, none)
+      loop {
+        _ = tasks.sleep(1s)
+        (ticket, news) = Jobs.next_news() else panic("there's news")
+        if news.is_ending() {
+          expect ticket == 3
+          break
+        }
+      }
+    }),
+    work,
+  )
 }

@@ -607,3 +607,48 @@ test "a study is of its scenario at the time, and uses no revision and keeps no 
     expect solved.report.value.verdict is :failed and solved.started_from is none
   })
 }
+
+// Asks for a study with the id 2, whose 1,001 cases are more than the network holds.
+fn client_in_a_study() -> net.Conn {
+  client = net.connect("127.0.0.1", 8090)
+  cases = List.filled_by(1_000, i => case_of("{i}".pad_end(64, '"'), []))
+  client.add(lines_of([create_b(Description { rooms: [] }), study(2, "b", cases)]))
+  wait(1s)
+  client
+}
+
+test "a study holds its id until it's canceled, and then nothing more comes under it" {
+  with_server(() => {
+    client = client_in_a_study()
+    client.add(lines_of([solve(2, "b"), :cancel(Cancel { id: 3, solve: 2 })]))
+    Net.shutdown(client)
+    replies = read_to_end(client)
+    expect replies.any(reply => reply is :error(Refused { id: 2, code: "exists", .. }))
+    expect replies is [.., :error(Refused { id: 2, code: "canceled", .. }), :ok(Done { id: 3, .. })]
+  })
+}
+
+test "a study is finished though its scenario is released and its client stops sending" {
+  with_server(() => {
+    client = client_in_a_study()
+    client.add(lines_of([:release(Target { id: 3, scenario: "b" })]))
+    Net.shutdown(client)
+    replies = read_to_end(client)
+    expect replies.has(:ok(Done { id: 3 })) and replies.count(reply => reply is :case(_)) == 1_001
+    expect replies is [.., :study(studied)] and studied.counts.passed == 1_001
+  })
+}
+
+test "a shutdown doesn't wait for a study" {
+  has_closed = each(false, true)
+  with_server(() => {
+    client = client_in_a_study()
+    if has_closed { Net.shutdown(client) }
+    (_, replies) = tasks.all(send_sigterm, () => {
+      _ = tasks.sleep(100ms)
+      read_to_end(client)
+    })
+
+    expect replies is [.., :case(_), :goodbye(Goodbye { reason: "shutting_down" })]
+  })
+}
