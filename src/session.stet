@@ -40,7 +40,7 @@ pub type Session {
 
 pub fn Session.new() -> Session { Session {} }
 
-pub fn Session.is_empty(self) -> Bool { @workspace.scenarios.is_empty() and not @is_solving() }
+pub fn Session.has_scenarios(self) -> Bool { not @workspace.scenarios.is_empty() }
 pub fn Session.is_solving(self) -> Bool { not @unfinished.is_empty() }
 
 // Returns the replies that can be sent at once.

@@ -35,12 +35,7 @@ fn converse(edit connection: listener.Connection) {
   var session = Session()
   loop {
     send_next_news(edit connection, edit session)
-    connection.idle_timeout = if session.is_empty() {
-      options.idle_timeout
-    } else {
-      idle_timeout_with_scenarios
-    }
-
+    connection.idle_timeout = idle_timeout_for(session)
     connection.mark_idle()  // A shutdown doesn't wait for a connection that is between replies.
     input = connection.read_line_or(
       max_line_size,
@@ -57,6 +52,12 @@ fn converse(edit connection: listener.Connection) {
     replies = session.respond(id, protocol.parse(line)) catch e { [protocol.refused(id, e)] }
     for reply in replies { send(edit connection, reply) }
   }
+}
+
+// Silence counts from the client's last request, and a study of the largest building can take days.
+fn idle_timeout_for(session: Session) -> Duration {
+  if session.is_solving() { return forever }
+  if session.has_scenarios() { idle_timeout_with_scenarios } else { options.idle_timeout }
 }
 
 // Requests and replies can both be megabytes long, so if this didn't read as it sent, a client that
