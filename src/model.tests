@@ -1,15 +1,18 @@
 // A plain version of one connection, written from README.md and NOTES.md. It shares the server's
-// messages and none of its code. It knows only the suite, and the changes that `draw_request`
-// makes.
+// messages and none of its code, but for what study_model.tests uses. It knows only the suite, and
+// the changes that `draw_request` makes.
+import format { Flat }
 import random
-import ./building { Description, Name }
+import ./building { Building, Description, Name }
 import ./changes { Change }
 import ./protocol {
-  CallId, Cancel, Create, Described, Done, Edit, Fork, Refused, Reply, Request, Solve, Solved,
-  Target,
+  CallId, Cancel, CaseEnded, Create, Described, Done, Edit, Fork, Refused, Reply, Request, Solve,
+  Solved, Studied, Study, Target,
 }
-import ./samples { suite }
+import ./samples { case_of, suite }
 import ./solution { Room, Tolerance }
+import ./solve { Problem }
+import ./study_model { plain_default_cases, plain_study }
 
 pub const handles: List<Name> = ["a", "b", "c", "d"]
 const tolerances: List<Tolerance> = [0.000001, 0.0001, 0.001, 0.5, 20]
@@ -27,13 +30,20 @@ const some_changes: List<Change> = [
 pub fn draw_request(edit rng: random.Rng) -> (CallId, Request) {
   (id, scenario, parent) = (rng.below(8), pick(edit rng, handles), pick(edit rng, handles))
   changes = rng.sample(some_changes, rng.below(3))
-  request: Request = match rng.below(14) {
+  request: Request = match rng.below(16) {
     0 => :create(Create { id, scenario, building: suite() })
     1..=3 => :fork(Fork { id, scenario, parent, changes })
     4..=5 => :change(Edit { id, scenario, changes })
     6 => :release(Target { id, scenario })
     7 => :describe(Target { id, scenario })
     8..=9 => :cancel(Cancel { id, solve: rng.below(8) })
+    10..=11 => :study(Study {
+      id,
+      scenario,
+      cases: if rng.chance(0.7) { [case_of("drawn", changes)] } else { none },
+      tolerance: pick(edit rng, tolerances),
+      max_iterations: pick(edit rng, [0, 2, 50, 200]),
+    })
     else => :solve(Solve {
       id,
       scenario,
@@ -63,11 +73,12 @@ data Code { code: Text }
 pub type Model {
   scenarios: Map<Name, Scenario> = Map(),
   solves: Map<CallId, Running> = Map(),
+  studies: Map<CallId, List<Reply>> = Map(),  // The replies that each has yet to send.
   revision: Int = 0,
 }
 
 pub fn Model.new() -> Model { Model {} }
-pub fn Model.is_solving(self) -> Bool { not @solves.is_empty() }
+pub fn Model.is_solving(self) -> Bool { not @solves.is_empty() or not @studies.is_empty() }
 
 fn error(id: CallId, code: Str) -> Reply { :error(Refused { id, code, message: "" }) }
 
@@ -78,7 +89,7 @@ pub fn without_message(reply: Reply) -> Reply {
 
 // Returns the replies that are due at once.
 pub fn Model.respond(edit self, id: CallId, request: Request) -> List<Reply> {
-  if @solves.has(id) { return [error(id, "exists")] }
+  if @solves.has(id) or @studies.has(id) { return [error(id, "exists")] }
   var draft = copy self
   replies = draft.carry_out(id, request) catch e { return [error(id, e.code)] }
   self = draft
@@ -115,13 +126,20 @@ fn Model.carry_out(edit self, id: CallId, request: Request) -> List<Reply> {
     :solve(call) => {
       scenario = @get(call.scenario)
       started_from = @source_for(call.scenario)
-      start = if started_from is some(name) { @get(name).kept?.rooms else [] } else { [] }
-      @solves[id] = Running { call, scenario, started_from, start }
+      @solves[id] = Running { call, scenario, started_from, start: @start_for(call.scenario) }
       []
     }
-    :study(_) => panic("no study is drawn")
+    :study(call) => {
+      scenario = @get(call.scenario)
+      start = @start_for(call.scenario)
+      @studies[id] = study_replies(call, scenario, start) catch e { [error(id, e.code)] }
+      []
+    }
     :cancel(call) => {
-      if @solves.swap_remove(call.solve) is none { fail Code { code: "not_found" } }
+      if @solves.swap_remove(call.solve) is none and @studies.swap_remove(call.solve) is none {
+        fail Code { code: "not_found" }
+      }
+
       [error(call.solve, "canceled"), :ok(Done { id })]
     }
     :describe(call) => {
@@ -165,8 +183,46 @@ fn Model.source_for(self, name: Name) -> Name? {
   line.first_where(each => @scenarios[each].kept is not none)
 }
 
-// Returns true if this is the right progress or result for an unfinished solve to send next.
+fn Model.start_for(self, name: Name) -> List<Room> {
+  if @source_for(name) is some(source) { @scenarios[source].kept?.rooms else [] } else { [] }
+}
+
+fn study_replies(call: Study, scenario: Scenario, start: List<Room>) -> List<Reply> {
+  Study { id, tolerance, max_iterations, .. } = call
+  cases = match call.cases {
+    some(listed) => listed.map(case => {
+      ("{case.name}", case.changes.decode<List<Change>>() catch _ { panic("it was drawn") })
+    })
+    none => plain_default_cases(scenario.parts)
+  }
+
+  if call.cases is not none {
+    for (_, changes) in cases { _ = changed(scenario.parts, changes) }
+  }
+
+  building = Building(scenario.parts) catch _ { panic("it's the suite") }
+  plain =
+    plain_study(Problem { building, start: Frozen.of(start), tolerance, max_iterations }, cases)
+  plain.cases.map(case => Reply.case(CaseEnded { id, report: Flat(case) })) + [
+    Reply.study(Studied {
+      id,
+      scenario: call.scenario,
+      revision: scenario.revision,
+      verdict: plain.verdict,
+      counts: plain.counts,
+      worst: plain.worst,
+    }),
+  ]
+}
+
+// Returns true if this is the right reply for an unfinished solve or study to send next.
 pub fn Model.accepts_news(edit self, reply: Reply) -> Bool {
+  for id, due in copy @studies {
+    if without_message(reply) != due[0] { continue }
+    if due.size == 1 { @studies.swap_remove(id) } else { @studies[id] = due[1..] }
+    return true
+  }
+
   if reply is :progress(progress) {
     edit running = @solves.get(progress.id) else return false
     if progress.iteration != running.progress_count { return false }

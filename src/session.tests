@@ -4,6 +4,7 @@ import ./jobs { Board }
 import ./model { draw_request, handles, Model, without_message }
 import ./protocol { Cancel, Create, Edit, Refused, Target }
 import ./samples { suite }
+import ./study { study }
 
 with Jobs = Board()
 
@@ -52,6 +53,14 @@ test "an id and a place are taken until the solve ends" {
   session.ask_to_solve(0)
 }
 
+test "a study takes one place among the unfinished solves" {
+  var session = with_base()
+  for id in 0..99 { session.ask_to_solve(id) }
+  expect session.respond(99, :study(Study { id: 99, scenario: "base" })) == []
+  expect session.ask_to_solve(100) fails :busy(_)
+  expect session.respond(100, :study(Study { id: 100, scenario: "base" })) fails :busy(_)
+}
+
 test "a solve that's stopped ends with an error" {
   var session = with_base()
   session.ask_to_solve(1)
@@ -98,9 +107,17 @@ data Begun { ticket: Ticket, news: List<News> }
 
 fn begin(job: Job) -> Begun {
   var news = List<News>()
-  outcome = solve.solve(job.problem, (step, imbalance) => news.push(:progress(step, imbalance)))
-  news.push(:finished(outcome else panic("it wasn't canceled")))
+  ending = work_on(job, edit news) catch e { News.refused(e) }
+  news.push(ending else panic("it wasn't canceled"))
   Begun { ticket: job.ticket, news }
+}
+
+fn work_on(job: Job, edit news: List<News>) -> News? {
+  if job.cases is some(cases) {
+    return :studied(try study(job.problem, cases, case => news.push(:case(case))))
+  }
+
+  :finished(try solve.solve(job.problem, (step, gap) => news.push(:progress(step, gap))))
 }
 
 // Begins a job, has one post its next news, or hears some. A job posts even after it's canceled.
