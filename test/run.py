@@ -10,6 +10,7 @@ import random
 import socket
 import subprocess
 import time
+from collections import defaultdict
 from concurrent.futures import ThreadPoolExecutor
 from decimal import Decimal
 
@@ -23,6 +24,8 @@ class Client:
         self.lines = self.socket.makefile("rb")
         self.last_id = 0
         self.endings = {}
+        self.cases = defaultdict(list)
+        self.bytes_read = 0
 
     def send(self, op, **fields):
         self.last_id += 1
@@ -30,13 +33,26 @@ class Client:
         return self.last_id
 
     def read(self):
-        return json.loads(self.lines.readline(), parse_float=Decimal)
+        line = self.lines.readline()
+        self.bytes_read += len(line)
+        return json.loads(line, parse_float=Decimal)
+
+    def keep_next_reply(self):
+        reply = self.read()
+        if reply["type"] == "case":
+            self.cases[reply["id"]].append(reply)
+        elif reply["type"] != "progress":
+            self.endings[reply["id"]] = reply
+
+    def case(self, call, number):
+        while len(self.cases[call]) < number:
+            assert call not in self.endings, self.endings[call]
+            self.keep_next_reply()
+        return self.cases[call][number - 1]
 
     def ending(self, call):
         while call not in self.endings:
-            reply = self.read()
-            if reply["type"] != "progress":
-                self.endings[reply["id"]] = reply
+            self.keep_next_reply()
         return self.endings.pop(call)
 
     def call(self, op, **fields):
@@ -86,6 +102,18 @@ def tangle():
                      for i, (a, b) in enumerate(ends)],
         "fans": [link("fan", "outside", rooms[-1], flow=500)],
     }
+
+
+def corridor(labs):
+    rooms, fans = ["corridor"], []
+    openings = [link("facade", "outside", "corridor", coefficient=10, exponent=1)]
+    for i in range(labs):
+        rooms.append(lab := f"lab-{i}")
+        openings.append(link(f"door-{i}", "corridor", lab, coefficient=10, open_coefficient=1000,
+                             required="forward"))
+        fans += [link(f"supply-{i}", "outside", lab, flow=100),
+                 link(f"exhaust-{i}", lab, "outside", flow=150)]
+    return {"rooms": rooms, "openings": openings, "fans": fans}
 
 
 def check(result, building):
@@ -207,6 +235,66 @@ def a_client_that_sends_much_before_it_reads():
     assert [client.ending(call)["type"] for call in calls] == ["scenario", "result"] * 6
 
 
+def a_study_of_300_laboratories():
+    client = Client()
+    client.call("create", scenario="base", building=corridor(300))
+    study = client.call("study", scenario="base")
+    assert [case["number"] for case in client.cases[study["id"]]] == list(range(1, 902))
+    assert study["counts"] == {"passed": 601, "failed": 300, "not_converged": 0, "sealed": 0}
+    assert client.bytes_read < 1_000_000 and len(study["worst"]) == 300
+    for i, worst in enumerate(study["worst"]):
+        assert (worst["name"], worst["case"]) == (f"door-{i}", f"stop exhaust-{i}")
+        assert abs(worst["rate"] + 100) < 0.01 and abs(worst["drop"] + 100) < 0.01
+
+
+def a_long_study_holds_nothing_up_and_can_be_canceled():
+    client = Client()
+    client.call("create", scenario="large", building=corridor(4_000))
+    client.call("create", scenario="small", building=corridor(1))
+    study = client.send("study", scenario="large")
+    assert client.case(study, 1)["total"] == 12_001
+    assert client.call("solve", scenario="small")["verdict"] == "passed"
+    client.call("cancel", solve=study)
+    assert client.ending(study)["code"] == "canceled"
+    time.sleep(0.3)
+    client.socket.shutdown(socket.SHUT_WR)
+    assert client.lines.readline() == b""
+
+
+def a_study_of_the_largest_building():
+    client = Client()
+    client.call("create", scenario="base", building=tower(MAX_ROOMS // 50))
+    changes = [{"stop": "exhaust-99-49"}] * 1_000
+    study = client.call("study", scenario="base", cases=[{"name": "outage", "changes": changes}])
+    assert len(study["worst"]) == 4_900 and study["worst"][-1]["case"] == "outage"
+
+
+def checking_the_most_cases_holds_nobody_up():
+    client, other, building = Client(), Client(), tower(MAX_ROOMS // 50)
+    building["fans"][-1]["name"] = "f"
+    client.call("create", scenario="base", building=building)
+    cases = [{"name": f"{i}", "changes": [{"stop": "f"}] * 1_000} for i in range(1_000)]
+    study = client.send("study", scenario="base", cases=cases)
+    for each in client, other:
+        each.call("create", scenario="small", building=corridor(1))
+        assert each.call("solve", scenario="small")["verdict"] == "passed"
+    client.call("cancel", solve=study)
+    assert client.ending(study)["code"] == "canceled" and not client.cases[study]
+
+
+def the_most_cases_with_the_most_changes():
+    client, building = Client(), corridor(1)
+    building["fans"][0]["name"] = "f"
+    client.call("create", scenario="base", building=building)
+    cases = [{"name": f"case-{i}", "changes": [{"stop": "f"}] * 1_000} for i in range(1_000)]
+    assert client.call("study", scenario="base", cases=cases)["counts"]["passed"] == 1_001
+    cases[-1]["changes"].append({"stop": "f"})
+    study = client.send("study", scenario="base", cases=cases)
+    refusal = client.ending(study)
+    assert refusal["code"] == "too_large" and "case-999" in refusal["message"]
+    assert not client.cases[study]
+
+
 def the_longest_line():
     client, request = Client(), b'{"id":1,"op":"create","scenario":"s","building":{"rooms":[]}}'
     client.socket.sendall(request.ljust(MAX_LINE) + b"\n")
@@ -245,6 +333,7 @@ def a_server_short_of_memory_refuses_to_grow_and_keeps_what_it_has():
     client, building = Client(), tower(1)
     count = fill(client, "create", building=building)
     assert client.ending(client.send("describe", scenario=f"{count}"))["code"] == "not_found"
+    assert client.ending(client.send("study", scenario="0"))["code"] == "full"
     assert client.call("describe", scenario="0")["building"]["rooms"] == building["rooms"]
     for i in range(1, count):
         client.call("release", scenario=f"{i}")
@@ -278,6 +367,19 @@ def however_memory_is_filled_there_is_room_to_serve_the_largest_scenario():
             other.call("release", scenario=f"{i}")
 
 
+def studies_of_the_largest_building_carry_on_when_memory_fills():
+    client, other, building = Client(), Client(), tower(MAX_ROOMS // 50)
+    client.call("create", scenario="base", building=building)
+
+    # Scenarios take nearly all that they may before the studies begin.
+    count = fill(other, "create", building=tower(1))
+    for i in range(count - 100, count):
+        other.call("release", scenario=f"{i}")
+    cases = [{"name": f"{i}", "changes": [{"stop": f"supply-{i}"}]} for i in range(2)]
+    calls = [client.send("study", scenario="base", cases=cases) for _ in range(8)]
+    assert [client.ending(call)["type"] for call in calls] == ["study"] * 8
+
+
 def run(cases, **settings):
     global server
     server = subprocess.Popen([os.environ["PROGRAM"], "--listen", f"127.0.0.1:{PORT}"],
@@ -302,9 +404,15 @@ run([
     eight_solves_run_at_once_and_a_ninth_waits,
     a_client_that_has_stopped_sending_gets_its_result,
     a_client_that_sends_much_before_it_reads,
+    a_study_of_300_laboratories,
+    a_long_study_holds_nothing_up_and_can_be_canceled,
+    a_study_of_the_largest_building,
+    checking_the_most_cases_holds_nobody_up,
     the_longest_line,
     a_shutdown_during_a_solve,
 ])
 run([a_server_short_of_memory_refuses_to_grow_and_keeps_what_it_has], STET_MEMORY="256M")
 run([the_largest_building_is_refused_when_memory_is_short], STET_MEMORY="256M")
 run([however_memory_is_filled_there_is_room_to_serve_the_largest_scenario], STET_MEMORY="256M")
+run([the_most_cases_with_the_most_changes], STET_MEMORY="256M")
+run([studies_of_the_largest_building_carry_on_when_memory_fills], STET_MEMORY="256M")
