@@ -4,10 +4,13 @@ import tasks
 import server/listener
 import ./jobs { Board, Jobs }
 import ./protocol { Goodbye, Reply }
-import ./session { Session }
+import ./session { max_unfinished, Session }
 
 const max_line_size = 16 << 20  // The largest building takes about half of this.
 const max_read_ahead = 2 * max_line_size
+
+// Besides the connection's scenarios and work, each unfinished study can hold a line of cases.
+const max_memory = (1 << 30) + max_unfinished * max_line_size
 
 // Scenarios end with their connection, so one that holds any may be silent for a working day.
 const idle_timeout_with_scenarios = 8h
@@ -17,7 +20,7 @@ pub const options: listener.Options = listener.Options {
   shutdown_timeout: 4s,
   files_per_connection: 0,
   memory_per_connection: 16 << 20,
-  limits: tasks.Limits { cpu: :per_slice(10s), memory: 1 << 30 },
+  limits: tasks.Limits { cpu: :per_slice(10s), memory: max_memory },
 }
 
 pub fn handle_connection(edit connection: listener.Connection) {
