@@ -37,6 +37,24 @@ pub fn Cases.new(take given: List<ListedCase>?) -> Cases fails Refusal {
 
 // Returns every case of a study of this building, in order.
 pub fn Cases.for_building(self, building: Building) -> List<Case> {
+  claim result is [:as_is, ..]
+
+  // No case is left out.
+  claim match self {
+    :listed(listed) => result.size == listed.size + 1
+      and every i, case in listed { identical(result[i + 1], :listed(case)) }
+    :defaults => (every fan in building.parts.fans {
+      if fan.is_running {
+        any case in result { case is :stop(name) and name == fan.name }
+      }
+    })
+      and every door in building.parts.openings {
+        if door.open_coefficient is not none and not door.is_open {
+          any case in result { case is :open(name) and name == door.name }
+        }
+      }
+  }
+
   parts = building.parts.value
   others = match self {
     :listed(listed) => listed.map(case => Case.listed(case))

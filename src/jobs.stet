@@ -125,6 +125,11 @@ fn run(job: Job) {
     posted == job.ticket and if news is :finished(ended) { answers(ended, job.problem) }
   }
 
+  // Only a solve posts an outcome, so a study gives the session no solution to keep.
+  claim before Jobs.post(_, news) {
+    if news is :finished(_) { job.cases is none }
+  }
+
   Job { ticket, problem, cases } = job
   ending = tasks.cancel_when(
     () => match cases {
