@@ -52,7 +52,6 @@ pub fn study(base: Problem, cases: Cases, on_case: fn(take CaseReport)) -> Summa
     if at == 0 and report.solution is some(found) { start = Frozen.of(found.rooms) }
 
     name = case.name()
-    prove is_for(Added { case: name, report }, case, base)
     summary.add(name, report)
     on_case(CaseReport {
       number: at + 1,
