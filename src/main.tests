@@ -608,11 +608,14 @@ test "a study is of its scenario at the time, and uses no revision and keeps no 
   })
 }
 
-// Asks for a study with the id 2, whose 1,001 cases are more than the network holds.
+// Its 1,001 cases are more than the network holds.
+fn long_study(id: Int) -> Request {
+  study(id, "b", List.filled_by(1_000, i => case_of("{i}".pad_end(64, '"'), [])))
+}
+
 fn client_in_a_study() -> net.Conn {
   client = net.connect("127.0.0.1", 8090)
-  cases = List.filled_by(1_000, i => case_of("{i}".pad_end(64, '"'), []))
-  client.add(lines_of([create_b(Description { rooms: [] }), study(2, "b", cases)]))
+  client.add(lines_of([create_b(Description { rooms: [] }), long_study(2)]))
   wait(1s)
   client
 }
@@ -650,5 +653,27 @@ test "a shutdown doesn't wait for a study" {
     })
 
     expect replies is [.., :case(_), :goodbye(Goodbye { reason: "shutting_down" })]
+  })
+}
+
+test "studies that always have a case to send hold up no request, solve or shutdown" {
+  with_server(() => {
+    client = net.connect("127.0.0.1", 8090)
+    client.add(lines_of([create_b(one_lab()), long_study(2), long_study(3), long_study(4)]))
+    wait(1s)
+    client.add(lines_of([solve(5, "b")]))
+    wait(10ms)
+
+    var lines = streams.LineReader.new(1 << 20)
+    while next_reply(client, edit lines) is some(:ok(_) | :case(_) | :progress(_)) {}
+    expect lines.line().starts_with(`{"type":"result","id":5,`)
+
+    wait(1s)
+    _ = tasks.all(() => {
+      _ = tasks.sleep(100ms)
+      while next_reply(client, edit lines) is some(:case(_)) {}
+    }, send_sigterm)
+
+    expect lines.line().contains("shutting_down")
   })
 }
