@@ -37,7 +37,8 @@ None.
 - There's no wind, stack effect or difference in density.
 - A line that isn't a JSON object with an integer `id`, even a blank one, closes the connection.
 - A connection may be silent for a minute. Unless it's partway through a line, that's eight hours if
-  it holds a scenario, and it isn't dropped while a solve or a study is unfinished.
+  it holds a scenario, and it isn't dropped while a solve or a study is unfinished. Silence counts
+  from its last input, so it may be dropped as soon as that has had its last reply.
 - A last line that has no line ending is dropped, with no reply.
 - A client that closes its sending side still gets the results of its unfinished solves. A shutdown
   doesn't wait for solves to finish.
@@ -45,5 +46,6 @@ None.
 - The limit of 1,000 cases is on those that a request lists. It doesn't count `as is` or the defaults.
 - A study's list of cases is checked at once, but their changes only when its turn comes to run. So
   that refusal may follow the replies to later requests, and until then the study is unfinished.
+- A line that repeats a JSON field, even within a case, is `invalid` as a whole, with no case named.
 - An opening takes its place in `worst` from the first case that passed or failed in which it has a
   required direction. A case in which it has none doesn't count for it.

@@ -3,6 +3,7 @@
 A TCP server for ventilation engineers' tools. Describe a building's rooms, fans and leaks, fork it
 with a door open or a fan stopped, and solve the forks at the same time. The server streams its
 progress, returns every pressure and flow, and lists the doors where air would run the wrong way.
+A study tries every fan stopped and every door open in one request, and finds each door's worst case.
 
     stet build
     tmp/main --listen 127.0.0.1:7400
@@ -30,12 +31,13 @@ Each message is one line of JSON. A request has an integer `id`, which its repli
 | `fork` | `scenario` (the new handle), `parent`, and optionally `changes` | `ok`, with its `revision` |
 | `change` | `scenario`, `changes` | `ok`, with its new `revision` |
 | `solve` | `scenario`, and optionally `tolerance` and `max_iterations` | `progress` for each iteration, and then `result` |
-| `cancel` | `solve`, the id of an unfinished one | `ok`, and the solve ends with the error `canceled` |
+| `study` | `scenario`, and optionally `cases`, `tolerance` and `max_iterations` | `case` for each case, and then `study` |
+| `cancel` | `solve`, the id of an unfinished solve or study | `ok`, and that one ends with the error `canceled` |
 | `describe` | `scenario` | `scenario`, with its `revision`, `parent` and `building` |
 | `release` | `scenario` | `ok`. Its forks stay |
 
-Requests take effect in order, and you needn't wait for a reply before sending the next. Solves run
-in the background, so their replies are mixed in with the others.
+Requests take effect in order, and you needn't wait for a reply before sending the next. Solves and
+studies run in the background, so their replies are mixed in with the others.
 
 Any request may end with an `error`, which has a `message` and a `code`: `invalid`, `not_found`,
 `exists`, `too_large`, `full`, `busy`, `canceled` or `stopped`. Before the server closes a
@@ -87,11 +89,46 @@ A result is for the `revision` that it names, which is the one at the time of th
 `started_from` names the scenario whose pressures it began with. So that a fork can start from its
 parent's, wait for the parent's result before you ask to solve the fork.
 
+## Studies
+A study's first case is the scenario unchanged, named `as is`. By default there follows `stop NAME`
+for each running fan, and then `open NAME` for each shut door, in the building's order. `cases`
+replaces those with a list, in which each case changes the scenario afresh, as a fork would:
+
+    {"id":5,"op":"study","scenario":"base","cases":[{"name":"outage","changes":[{"stop":"exhaust"}]}]}
+
+An empty list, a repeated name or the name `as is` is `invalid`. If a fork would refuse a case's
+changes, the study's only reply is that error, whose message names the first such case.
+
+`tolerance` and `max_iterations` apply to each case. The first starts from the pressures that a solve
+would. The others start from its solution, or where it started if it has none.
+
+Each case gets a reply of type `case`, in order, with its `number` (from 1), the `total`, its `name`
+and its `verdict`, and `reversed`, `stagnant` or `sealed_rooms` wherever a solve gives them. No verdict
+stops the rest. The last reply has the type `study`, the `scenario`, its `revision`, and:
+
+| Field | Meaning |
+|-|-|
+| `verdict` | `passed` if every case passed, `failed` if any failed, and otherwise `incomplete` |
+| `counts` | How many cases were `passed`, `failed`, `not_converged` and `sealed` |
+| `worst` | An entry for each opening that has a required direction in any case that passed or failed, in order of first appearance: its `name`, the `case` among those in which its `rate` was least, that `rate`, and its `drop` there |
+
+`rate` and `drop` are measured in the direction that the case requires, so negative always means the
+wrong way. An exact tie goes to the earlier case.
+
+A study counts as one unfinished solve, and is of the scenario at the time of the request. It makes no
+scenario, uses no revision and keeps no solution. It solves one case at a time, and waits for a client
+that's slow to read.
+
 ## Limits
 A building has up to 5,000 rooms, and 20,000 openings and fans. A name has 64 bytes, a line 16 MiB,
 and a request 1,000 changes. A connection holds 10,000 scenarios, with 2,000,000 rooms, openings and
 fans between them, and 100 unfinished solves, of which eight run at once. The largest building solves
 in under a second if it's laid out in floors, and in about ten if its rooms are joined at random.
+
+A study lists up to 1,000 cases, each with up to 1,000 changes. The default cases aren't limited. A
+corridor of 300 laboratories has 901, which take about half a second. The largest building has
+thousands, which take minutes if it's laid out in floors, and can take days if it isn't. A study keeps
+its place among the eight until it ends.
 
 A rate has 11 places. A building that needs one of over 92,000,000 L/s ends as `not_converged`.
 
@@ -101,7 +138,8 @@ more. It answers `full` once scenarios come within 128 MB of 70% of its memory.
 
 Clients have no shares of that memory, so one can get the others refused with `full`. What's kept
 free for work is shared too. On a nearly full server, many large requests or solves at once can get
-a connection reset, even one that asked for little, and its scenarios are then lost.
+a connection reset, even one that asked for little, and its scenarios are then lost. Unfinished
+studies use it as well: each holds its list of cases, and eight of the largest building take 200 MB.
 
 Once the network's buffers are full, replies may go unread for a minute. Then the client is dropped,
 even if it was only paused, and loses its scenarios and its unfinished work. One that sends over
@@ -120,14 +158,24 @@ About a result:
 - It passes exactly when every required flow runs its way by more than the tolerance. `reversed` and
   `stagnant` list just the openings that the table of verdicts says.
 
+About a study:
+- It's `passed` exactly when all of its cases passed, and so converged, and `failed` exactly when one
+  failed. `counts` has the number with each verdict.
+- No case is left out: `as is` comes first, and there's every listed case, or else one for each running
+  fan and each shut door. One that converges is judged on its own building, at the study's tolerance.
+- No case that passed or failed has a lower required rate through an opening than `worst` gives, and
+  each rate there is one that the named case had.
+- It alters no scenario, when it's accepted or as its replies are made.
+
 About a request, from when it has been parsed until its reply has been made:
-- One that's refused changes no scenario, and starts or cancels no solve.
+- One that's refused changes no scenario, and starts or cancels no solve. A study with a bad change
+  is accepted at this stage, and then refused by its job.
 - Creating, forking or changing a scenario leaves every other one as it was. Releasing one gives its
   forks their new parent, and leaves them all else, including their solutions.
 - A revision never comes to name another building.
-- An accepted solve queues one job, with the scenario's building at that moment, and the request's
-  `tolerance` and `max_iterations`. The job's progress and result become replies unaltered, under
-  that request's id, and the result names the revision that was solved.
+- An accepted solve or study queues one job, with the scenario's building at that moment, and the
+  request's `cases`, `tolerance` and `max_iterations`. The job's progress, cases and result become
+  replies unaltered, under that request's id, and the result names the revision that was solved.
 - A solution is kept only by the scenario that was solved, and exactly when that hasn't been changed
   or released since.
 - A cancel ends the solve that it names and no other, and drops its unsent progress and result.
@@ -142,7 +190,9 @@ About a request, from when it has been parsed until its reply has been made:
   tested.
 - A fork or a change is proved to store whatever changes.stet makes of the building. That each change
   does what it says is only tested.
-- That a valid `create`, `fork`, `change` or `solve` is accepted is only tested.
+- That a valid `create`, `fork`, `change`, `solve` or `study` is accepted is only tested.
+- In a study, these are only tested: the default cases' order, names and changes, where each case
+  starts, the `case` replies, the refusal of a bad case, and the drops, order and ties in `worst`.
 - The solver's arithmetic isn't proved. A fault there can't yield flows that don't balance, but it
   could yield balanced flows that are wrong, or call a sound building `sealed` or `not_converged`.
 - The server isn't proved free of panics. One in a solve ends it with `stopped`, and one elsewhere
@@ -151,10 +201,11 @@ About a request, from when it has been parsed until its reply has been made:
 ### Only tested
 - On drawn buildings, against plain versions of the rules: what each change does, that the solver
   converges, even at the finest tolerance, that its flows obey the laws above, and which sealed rooms
-  are named.
+  are named. Also that a study gives what a fork and a solve for each case would.
 - On drawn sequences of requests, against a plain model of a connection: each reply, where a solve
   starts, and that two clients at once never see each other's scenarios.
-- With a slow client: that a request doesn't wait behind a long line of results.
+- With a slow client: that a request doesn't wait behind a long line of results, and that a
+  study waits for the client without holding up its solves.
 - By examples: which buildings are valid, the limits, the timeouts, a shutdown, a solve that panics
   and a shortage of memory.
 
@@ -162,5 +213,6 @@ About a request, from when it has been parsed until its reply has been made:
 In src/, talk.stet handles a connection, protocol.stet has its messages, session.stet carries them
 out and jobs.stet runs its solves. workspace.stet holds the scenarios, which are made of
 building.stet and changes.stet. solve.stet steps solver.stet, which uses law.stet and linear.stet,
-until solution.stet accepts an answer for report.stet to judge. model.tests is the plain model, and
+until solution.stet accepts an answer for report.stet to judge. study.stet solves each of cases.stet's
+cases, and summary.stet adds them up. model.tests and study_model.tests are the plain models, and
 test/run.py drives the built server at its limits.
