@@ -79,7 +79,7 @@ pub fn Board.post(edit self, ticket: Ticket, take news: News) {
   }
 
   // Nothing follows a job's ending.
-  claim if (old news).is_ending() { not @is_wanted(ticket) }
+  claim if old news is not :progress(_, _) | :case(_) { not @is_wanted(ticket) }
 
   if not @is_wanted(ticket) { return }
   if news.is_ending() { @wanted.swap_remove(ticket) }
