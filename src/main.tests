@@ -20,9 +20,15 @@ fn with_server(scene: fn()) {
   scenarios.run(main, settings: ["--listen", "127.0.0.1:8090"], scene)
 }
 
-// Sends text on the named connection, which stays open, and returns what arrives within a second.
+// Sends text on the named connection, which stays open, and returns what arrives until it has been
+// quiet for a second. One `write_bytes` stops at a gap of 100 ms, which a simulation can cause.
 fn send(connection: Str, text: Str) -> Text {
-  write_bytes(connection, text, 1s).bytes().utf8_lossy()
+  var received = copy write_bytes(connection, text, 1s).bytes()
+  loop {
+    more = write_bytes(connection, "", 1s)
+    if more.bytes().is_empty() { return received.utf8_lossy() }
+    received.extend(more.bytes())
+  }
 }
 
 fn lines_of(requests: [Request]) -> Text {
