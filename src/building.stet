@@ -14,6 +14,7 @@ pub type Coefficient = F64 where 0.001 <= it <= 100_000.0, "must be 0.001 to 100
 pub type Exponent = F64 where 0.5 <= it <= 1.0, "must be 0.5 to 1"
 pub type FanFlow = F64 where it == 0.0 or 0.001 <= it <= 100_000.0, "must be 0, or 0.001 to 100000"
 pub type StallPressure = F64 where 1.0 <= it <= 100_000.0, "must be 1 to 100000"
+pub type MinDrop = F64 where 0.001 <= it <= 1_000.0, "must be 0.001 to 1000"
 
 // Forward is from an opening's `from` to its `to`.
 pub type Direction = forward | backward
@@ -28,6 +29,7 @@ pub data Opening {
   open_coefficient: Coefficient? = none,
   is_open: Bool = false,
   required: Direction? = none,
+  min_drop: MinDrop? = none,  // What it has to hold in the required direction, unless it's open.
 }
 
 pub data Fan {
@@ -66,6 +68,10 @@ pub fn Building.new(take parts: Description) -> Building fails Refusal {
     check_link(edit links, places, opening.name, opening.from, opening.to)
     if opening.is_open and opening.open_coefficient is none {
       fail Refusal.invalid("{opening.name} can't be open, as it has no open_coefficient")
+    }
+
+    if opening.min_drop is not none and opening.required is none {
+      fail Refusal.invalid("{opening.name} can't have a min_drop, as it has no required direction")
     }
   }
 

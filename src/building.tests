@@ -24,6 +24,13 @@ test "a description that makes no sense is refused, with the reason" {
     == :invalid("window can't be open, as it has no open_coefficient")
 }
 
+test "a min_drop needs a required direction, even on a door that's open" {
+  door = Opening { ..suite().openings[0], is_open: each(false, true), min_drop: 2.5 }
+  expect refusal_after(parts => parts.openings[0] = door) is none
+  expect refusal_after(parts => parts.openings[0] = Opening { ..door, required: none })
+    == :invalid("door can't have a min_drop, as it has no required direction")
+}
+
 test "a building can be as large as the limits, and no larger" {
   var parts = suite()
   for i in parts.rooms.size..5_000 { parts.rooms.push("room-{i}") }
@@ -57,6 +64,7 @@ test "each number is read over just the range that README.md gives it" {
     ("openings", `"coefficient":`, 0.001, 100_000.0),
     ("openings", `"coefficient":1,"exponent":`, 0.5, 1.0),
     ("openings", `"coefficient":1,"open_coefficient":`, 0.001, 100_000.0),
+    ("openings", `"coefficient":1,"required":"forward","min_drop":`, 0.001, 1_000.0),
     ("fans", `"flow":`, 0.001, 100_000.0),
     ("fans", `"flow":1,"stall_pressure":`, 1.0, 100_000.0),
   ] {

@@ -5,7 +5,7 @@ import random
 import streams
 import tasks
 import server/scenarios { checkpoint, send_sigterm, wait, write_bytes }
-import ./building { Description, Fan, Opening }
+import ./building { Description, Fan, MinDrop, Opening }
 import ./cases { ListedCase }
 import ./changes { Change }
 import ./model { draw_request, Model, without_message }
@@ -681,5 +681,49 @@ test "studies that always have a case to send hold up no request, solve or shutd
     }, send_sigterm)
 
     expect lines.line().contains("shutting_down")
+  })
+}
+
+fn lab_holding(min_drop: MinDrop?) -> Description {
+  var parts = one_lab()
+  parts.openings[1].min_drop = min_drop
+  parts
+}
+
+fn change(id: Int, scenario: Str, changes: List<Change>) -> Request {
+  :change(Edit { id, scenario, changes })
+}
+
+test "a min_drop is accepted from 0.001 to 1000, and described only where it's set" {
+  with_server(() => {
+    request = lines_of([create_b(lab_holding(2.5))])
+    for number in ["0.001", "1000"] {
+      expect replies_in(send(number, request.replace("2.5", number))) is [:ok(_)]
+      described = send(number, lines_of([describe(2, "b")]))
+      expect described.count("min_drop") == 1 and described.contains(`"min_drop":` + number + "}")
+    }
+
+    for number in ["0", "-5", "1000.5"] {
+      expect replies_in(send(number, request.replace("2.5", number)))
+        is [:error(Refused { code: "invalid", .. })]
+    }
+  })
+}
+
+test "a min_drop with no required direction is refused wherever an opening is given" {
+  var parts = one_lab()
+  parts.openings[0].min_drop = 2.5
+  put = Change.put_opening(parts.openings[0])
+  with_server(() => {
+    _ = call("ann", [create_b(one_lab())])
+    for request in [
+      Request.create(Create { id: 2, scenario: "other", building: parts }),
+      fork(2, "other", "b", [put]),
+      change(2, "b", [put]),
+      study(2, "b", [case_of("tight facade", [put])]),
+    ] {
+      expect call("ann", [request]) is [:error(Refused { id: 2, code: "invalid", message })]
+        and message.contains("min_drop")
+    }
   })
 }
