@@ -12,6 +12,7 @@ import ./model { draw_request, Model, without_message }
 import ./protocol {
   Cancel, Create, Done, Edit, Fork, Goodbye, Refused, Reply, Request, Solve, Solved, Study, Target,
 }
+import ./report { Report }
 import ./samples { case_of, suite }
 
 with scenarios
@@ -724,6 +725,107 @@ test "a min_drop with no required direction is refused wherever an opening is gi
     ] {
       expect call("ann", [request]) is [:error(Refused { id: 2, code: "invalid", message })]
         and message.contains("min_drop")
+    }
+  })
+}
+
+// Sends the request, and then solves the scenario.
+fn report_after(connection: Str, request: Request, scenario: Str = "b") -> Report {
+  result_of(9, call(connection, [request, solve(9, scenario)])).report.value
+}
+
+test "a door with less than its min_drop is weak, whichever way it's described" {
+  (min_drop, is_turned): (MinDrop?, Bool) = (each(none, 10.0, 30.0), each(false, true))
+  var parts = lab_holding(min_drop)
+  if is_turned {
+    parts.openings[1] = Opening {
+      ..parts.openings[1],
+      from: "lab",
+      to: "corridor",
+      required: :backward,
+    }
+  }
+
+  with_server(() => {
+    hasty = Request.solve(Solve { id: 2, scenario: "b", max_iterations: 0 })
+    unsolved = send("bob", lines_of([create_b(parts), hasty]))
+    expect unsolved.ends_with(`"verdict":"not_converged"}` + "\n")
+
+    text = send("ann", lines_of([create_b(parts), solve(2, "b")]))
+    expect text.contains(
+      if min_drop == 30.0 {
+        `"verdict":"failed","reversed":[],"stagnant":[],"weak":["door"],`
+      } else {
+        `"verdict":"passed","reversed":[],"stagnant":[],"weak":[],`
+      }
+    )
+
+    found = result_of(2, replies_in(text)).report.value.solution else panic("it converged")
+    expect found.rooms.map(room => hundredths(room.pressure)) == [-5.0, -30.0]
+    expect hundredths(F64(found.flows[1].rate)) == if is_turned { -50.0 } else { 50.0 }
+  })
+}
+
+test "a fork inherits a min_drop, which is excused while the door is open and goes with a put" {
+  with_server(() => {
+    _ = call("ann", [create_b(lab_holding(10.0))])
+    slower = Change.put_fan(Fan { ..one_lab().fans[1], flow: 120.0 })
+    forked = report_after("ann", fork(2, "f", "b", [slower]), "f")
+    expect forked.verdict is :failed and forked.weak == ["door"]
+    expect forked.solution?.rooms is some([corridor, lab])
+      and hundredths(corridor.pressure - lab.pressure) == 4.0
+
+    opened = report_after("ann", change(3, "f", [:open("door")]), "f")
+    expect opened.verdict is :passed and opened.weak == []
+    expect opened.solution is some(found) and hundredths(F64(found.flows[1].rate)) == 20.0
+    expect report_after("ann", change(4, "f", [:close("door")]), "f").verdict is :failed
+
+    plain_door = Change.put_opening(one_lab().openings[1])
+    expect report_after("ann", change(5, "f", [plain_door]), "f").verdict is :passed
+    expect call("ann", [describe(6, "f"), describe(7, "b")])
+        is [:scenario(child), :scenario(parent)]
+      and child.building.openings == one_lab().openings
+      and parent.building == lab_holding(10.0)
+    expect result_of(8, call("ann", [solve(8, "b")])).report.value.verdict is :passed
+  })
+}
+
+test "weak openings are in the building's order, and an open door excuses no other" {
+  var parts = lab_holding(30.0)
+  parts.openings[0] = Opening { ..parts.openings[0], required: :forward, min_drop: 6.0 }
+  with_server(() => {
+    shut = report_after("ann", create_b(parts))
+    expect shut.verdict is :failed and shut.weak == ["facade", "door"]
+    opened = report_after("ann", change(2, "b", [:open("door")]))
+    expect opened.verdict is :failed and opened.weak == ["facade"]
+  })
+}
+
+test "a leak passes with exactly its min_drop" {
+  min_drop: MinDrop = each(4.0, 4.001)
+  parts = Description {
+    rooms: ["store"],
+    openings: [
+      Opening {
+        name: "vent",
+        from: "outside",
+        to: "store",
+        coefficient: 8.0,
+        exponent: 1.0,
+        required: :forward,
+        min_drop,
+      },
+    ],
+    fans: [Fan { name: "out", from: "store", to: "outside", flow: 32.0 }],
+  }
+
+  with_server(() => {
+    ended = report_after("ann", create_b(parts))
+    expect ended.solution?.rooms is some([store]) and store.pressure == -4.0
+    if min_drop == 4.0 {
+      expect ended.verdict is :passed and ended.weak == []
+    } else {
+      expect ended.verdict is :failed and ended.weak == ["vent"]
     }
   })
 }

@@ -1,11 +1,11 @@
 // How a solve ended. No other module can make a Report, so the claims here cover every one.
 import json { Json }
-import ./building { Name }
+import ./building { Building, Name, Opening }
 import ./solution { Flow, Solution, Tolerance }
 
 pub type Verdict =
   | passed
-  | failed         // The flows balance, but one doesn't run as it's required to.
+  | failed         // The flows balance, but an opening is reversed, stagnant or weak.
   | not_converged  // The iterations ran out.
   | sealed         // Fans move air into or out of rooms that have no opening to make up for it.
 
@@ -13,6 +13,7 @@ pub type Report {
   pub readonly verdict: Verdict,
   pub readonly reversed: List<Name>? = none,
   pub readonly stagnant: List<Name>? = none,
+  pub readonly weak: List<Name>? = none,
   pub readonly sealed_rooms: List<Name>? = none,
   pub readonly solution: Solution? = none,
 }
@@ -24,13 +25,17 @@ pub type Report {
     every flow in solution.flows { not is_unsafe(flow) }
   }
 
-  // It passes exactly when every required flow runs its way by more than the tolerance.
+  // It passes exactly when every required flow runs its way by more than the tolerance, and no
+  // opening is weak.
   claim if @solution is some(solution) {
-    (@verdict is :passed) == every flow in solution.flows {
-      (if flow.required == :forward { flow.rate > solution.tolerance })
-        and (if flow.required == :backward { flow.rate < -solution.tolerance })
-    }
+    (@verdict is :passed)
+      == (@weak is some([]) and every flow in solution.flows {
+        (if flow.required == :forward { flow.rate > solution.tolerance })
+          and (if flow.required == :backward { flow.rate < -solution.tolerance })
+      })
   }
+
+  claim (@verdict is :passed | :failed) == (@weak is not none)
 
 pub Report is Json
 
@@ -58,7 +63,7 @@ spec fn standing_still(solution: Solution) -> List<Name> {
 pub fn not_converged() -> Report { Report { verdict: :not_converged } }
 pub fn sealed(take rooms: List<Name>) -> Report { Report { verdict: :sealed, sealed_rooms: rooms } }
 
-pub fn judge(take solution: Solution) -> Report {
+pub fn judge(building: Building, take solution: Solution) -> Report {
   claim identical(result.solution, some(old solution))
   claim result.reversed == running_the_wrong_way(old solution)
   claim result.stagnant == standing_still(old solution)
@@ -73,8 +78,23 @@ pub fn judge(take solution: Solution) -> Report {
     }
 
   (reversed, stagnant) = (names_of(solution, :reversed), names_of(solution, :stagnant))
-  verdict: Verdict = if reversed.is_empty() and stagnant.is_empty() { :passed } else { :failed }
-  Report { verdict, reversed, stagnant, solution }
+  weak = weak_openings(building, solution)
+  is_sound = reversed.is_empty() and stagnant.is_empty() and weak.is_empty()
+  Report { verdict: if is_sound { :passed } else { :failed }, reversed, stagnant, weak, solution }
+}
+
+fn weak_openings(building: Building, solution: Solution) -> List<Name> {
+  pressures = solution.pressures()
+  building.parts.openings
+    .filter(opening => is_weak(opening, pressures))
+    .map(opening => opening.name)
+}
+
+fn is_weak(opening: Opening, pressures: Map<Name, F64>) -> Bool {
+  min_drop = opening.min_drop else return false
+  (from, to) = (pressures[opening.from], pressures[opening.to])
+  drop = if opening.required == :backward { to - from } else { from - to }
+  not (opening.is_open or drop >= min_drop)
 }
 
 fn names_of(solution: Solution, course: Course) -> List<Name> {

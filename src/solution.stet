@@ -1,7 +1,7 @@
 // A solved scenario, in the very numbers that the client is sent. The solver only proposes one.
 // This module checks it, and no other can make or alter a Solution.
 import json { Json }
-import ./building { Building, Direction, max_links, Name }
+import ./building { Building, Direction, max_links, Name, outside }
 
 // Rates are exact decimals, so that no rounding comes between the check and the client.
 pub type LitersPerSecond = Decimal(11)
@@ -101,6 +101,13 @@ pub fn Solution.check(
 
   if not is_balanced(rooms, flows, tolerance) { return none }
   Solution { tolerance, rooms, flows }
+}
+
+// The pressure in each room, and outside.
+pub fn Solution.pressures(self) -> Map<Name, F64> {
+  var pressures = Map.of(@rooms, room => (room.name, room.pressure))
+  pressures[outside] = 0.0
+  pressures
 }
 
 pub spec fn covers(solution: Solution, building: Building) -> Bool {

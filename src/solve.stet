@@ -80,7 +80,7 @@ fn conclusion(problem: Problem, solver: Solver, estimate: Estimate, iterations: 
   if estimate.imbalance() <= F64(tolerance)
       and Solution.check(building, estimate.room_pressures(), estimate.flows, tolerance)
         is some(found) {
-    return report.judge(found)
+    return report.judge(building, found)
   }
 
   if iterations >= max_iterations { report.not_converged() } else { none }

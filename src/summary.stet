@@ -1,5 +1,5 @@
 // What a study's cases add up to.
-import ./building { Name, outside }
+import ./building { Name }
 import ./report { Report }
 import ./solution { Flow, LitersPerSecond, Solution }
 
@@ -94,8 +94,7 @@ fn keep_worst(edit worst: Map<Name, Worst>, case: Text, found: Solution) {
       or (now.name == name and comes_from(now, case, found.flows))
   }
 
-  var pressures = Map.of(found.rooms, room => (room.name, room.pressure))
-  pressures[outside] = 0.0
+  pressures = found.pressures()
   for flow in found.flows {
     (rate, drop) = match flow.required else continue {
       :forward => (flow.rate, pressures[flow.from] - pressures[flow.to])

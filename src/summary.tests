@@ -11,7 +11,10 @@ fn through_door(rate: F64, required: Direction?) -> Report {
     ],
   })
 
-  judge(Solution.check(building, [-2.0 * rate], [rate, rate], 0.5) else panic("it balances"))
+  judge(
+    building,
+    Solution.check(building, [-2.0 * rate], [rate, rate], 0.5) else panic("it balances"),
+  )
 }
 
 // The cases are named 0, 1 and so on.
