@@ -74,6 +74,17 @@ pub fn tangle(edit rng: random.Rng, room_count: Size) -> Description {
   parts
 }
 
+// Gives a min_drop to most of the openings that can have one.
+pub fn with_min_drops(edit rng: random.Rng, take parts: Description) -> Description {
+  for edit opening in parts.openings {
+    if opening.required is not none and rng.chance(0.7) {
+      opening.min_drop = [0.001, 0.25, 2.5, 30.0, 1_000.0][rng.below(5)]
+    }
+  }
+
+  parts
+}
+
 pub fn case_of(name: Name, changes: List<Change>) -> ListedCase {
   ListedCase { name, changes: json.encode_raw(changes) }
 }

@@ -1,8 +1,8 @@
 import json
 import random
-import ./building { Description, Fan, Opening }
+import ./building { Description, Fan, MinDrop, Opening }
 import ./changes { applied, Change }
-import ./samples { suite, tangle }
+import ./samples { suite, tangle, with_min_drops }
 import ./solution { LitersPerSecond }
 
 fn problem_of(building: Building) -> Problem {
@@ -297,4 +297,48 @@ test "a solve that starts from its own solution gives it back unaltered" {
   found = first.report.solution else panic("it converged")
   again = outcome_of(Problem { ..problem, start: Frozen.of(found.rooms) })
   expect again == Outcome { ..first, iterations: 0 }
+}
+
+test "setting a min_drop changes no pressure and no flow, from any start" (seed: u32) {
+  var rng = random.new(seed), start: Frozen<List<Room>>? = none
+  for _ in 0..2 {
+    parts = tangle(edit rng, rng.between(1, 12))
+    problem = Problem { ..problem_of(Building(parts)), start }
+    plain = outcome_of(problem)
+    strict = outcome_of(Problem { ..problem, building: Building(with_min_drops(edit rng, parts)) })
+    found = plain.report.solution else panic("it converged")
+    expect strict.report.solution == found and strict.iterations == plain.iterations
+    expect strict.report.reversed == plain.report.reversed
+    expect strict.report.stagnant == plain.report.stagnant
+    start = Frozen.of(found.rooms)
+  }
+}
+
+// An opening's drop in its required direction, as a client would work it out.
+fn plain_drop(opening: Opening, rooms: [Room]) -> F64 {
+  var drop = 0.0
+  for room in rooms {
+    if room.name == opening.from { drop += room.pressure }
+    if room.name == opening.to { drop -= room.pressure }
+  }
+
+  if opening.required == :forward { drop } else { -drop }
+}
+
+test "the weak openings are those that a client would find from the pressures sent" (seed: u32) {
+  var rng = random.new(seed)
+  var parts = tangle(edit rng, rng.between(1, 8)), weak = List<Name>()
+  before = json.decode<Report>(json.encode(outcome_of(problem_of(Building(parts))).report))
+  sent = before.solution else panic("it converged")
+  for edit opening in parts.openings {
+    if opening.required is none { continue }
+    drop = plain_drop(opening, sent.rooms)
+    min_drop = MinDrop.of(drop.abs() * [0.5, 1.0, 1.0 + 1e-15, 2.0][rng.below(4)]) else continue
+    opening.min_drop = min_drop
+    if drop < min_drop and not opening.is_open { weak.push(opening.name) }
+  }
+
+  after = outcome_of(problem_of(Building(parts))).report
+  expect after.weak == weak
+  expect after.verdict == if weak.is_empty() { before.verdict } else { :failed }
 }
