@@ -462,6 +462,7 @@ fn digest(replies: [Reply]) -> List<Text> {
         var line = "{case.number}/{case.total} {case.name}: {case.verdict.name}"
         for name in case.reversed else [] { line += ", {name} reversed" }
         for name in case.stagnant else [] { line += ", {name} stagnant" }
+        for name in case.weak else [] { line += ", {name} weak" }
         for name in case.sealed_rooms else [] { line += ", {name}" }
         lines.push(line)
       }
@@ -562,7 +563,7 @@ test "a study with sealed cases is incomplete" {
     _ = call("ann", [create_b(Description { rooms: ["store"], fans })])
     expect send("ann", `{"id":2,"op":"study","scenario":"b"}` + "\n").lines() == [
       `{"type":"case","id":2,"number":1,"total":3,"name":"as is","verdict":"passed",`
-        + `"reversed":[],"stagnant":[]}`,
+        + `"reversed":[],"stagnant":[],"weak":[]}`,
       `{"type":"case","id":2,"number":2,"total":3,"name":"stop in","verdict":"sealed",`
         + `"sealed_rooms":["store"]}`,
       `{"type":"case","id":2,"number":3,"total":3,"name":"stop out","verdict":"sealed",`
@@ -827,5 +828,22 @@ test "a leak passes with exactly its min_drop" {
     } else {
       expect ended.verdict is :failed and ended.weak == ["vent"]
     }
+  })
+}
+
+test "a study's case with a weak door fails, and the worst case still goes by the least rate" {
+  cases: List<ListedCase> = [setback(), case_of("propped", [:open("door")])]
+  with_server(() => {
+    text = send("ann", lines_of([create_b(lab_holding(10.0)), study(2, "b", cases)]))
+    expect digest(replies_in(text)) == [
+      "1/3 as is: passed",
+      "2/3 setback: failed, door weak",
+      "3/3 propped: passed",
+      "b at revision 1: failed",
+      "door in setback: 20 L/s, 4 Pa",
+    ]
+
+    expect text.count(`"weak":[]`) == 2
+    expect text.contains(`"counts":{"passed":2,"failed":1,"not_converged":0,"sealed":0}`)
   })
 }

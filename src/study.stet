@@ -16,6 +16,7 @@ pub data CaseReport {
   verdict: Verdict,
   reversed: List<Name>? = none,
   stagnant: List<Name>? = none,
+  weak: List<Name>? = none,
   sealed_rooms: List<Name>? = none,
 }
 
@@ -60,6 +61,7 @@ pub fn study(base: Problem, cases: Cases, on_case: fn(take CaseReport)) -> Summa
       verdict: report.verdict,
       reversed: report.reversed,
       stagnant: report.stagnant,
+      weak: report.weak,
       sealed_rooms: report.sealed_rooms,
     })
   }

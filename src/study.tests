@@ -1,8 +1,8 @@
 import random
-import ./building { Building, Description, Direction, Opening }
+import ./building { Building, Description, Direction, MinDrop, Opening }
 import ./changes { applied, Change }
 import ./study_model { plain_default_cases, plain_study }
-import ./samples { case_of, suite, tangle }
+import ./samples { case_of, suite, tangle, with_min_drops }
 import ./solution { Room }
 
 fn solved_rooms(problem: Problem) -> Frozen<List<Room>> {
@@ -38,13 +38,14 @@ test "the first case that a fork would refuse is named before any is reported" {
   expect reported == 0
 }
 
-// These seal rooms, add openings, and give, turn or take away required directions.
+// These seal rooms, add openings, and give, alter or take away required directions and min_drops.
 fn draw_changes(edit rng: random.Rng, parts: Description) -> List<Change> {
   opening = parts.openings[rng.below(parts.openings.size)]
   required = Direction.all.get(rng.below(3))
+  min_drop: MinDrop? = if required is not none and rng.chance(0.5) { 2.5 } else { none }
   match rng.below(5) {
-    0 => [:put_opening(Opening { ..opening, required })]
-    1 => [:put_opening(Opening { ..opening, name: "new-{rng.below(2)}", required })]
+    0 => [:put_opening(Opening { ..opening, required, min_drop })]
+    1 => [:put_opening(Opening { ..opening, name: "new-{rng.below(2)}", required, min_drop })]
     2 => parts.openings.filter(_ => rng.chance(0.4)).map(each => Change.remove_opening(each.name))
     3 => parts.fans.filter(_ => rng.chance(0.5)).map(fan => Change.stop(fan.name))
     else => [:add_room("store"), :open(opening.name)]
@@ -55,7 +56,8 @@ test "a study gives what a client would work out from a fork and a solve for eac
   seed: u32,
 ) {
   var rng = random.new(seed)
-  parts = tangle(edit rng, rng.between(1, 5))
+  var parts = tangle(edit rng, rng.between(1, 5))
+  if rng.chance(0.5) { parts = with_min_drops(edit rng, parts) }
   other = Problem { building: Building(tangle(edit rng, 3)), tolerance: 1, max_iterations: 50 }
   base = Problem {
     building: Building(parts),

@@ -46,6 +46,7 @@ pub fn plain_study(base: Problem, others: [(Text, List<Change>)]) -> PlainStudy 
       verdict: report.verdict,
       reversed: report.reversed,
       stagnant: report.stagnant,
+      weak: report.weak,
       sealed_rooms: report.sealed_rooms,
     })
 
