@@ -128,18 +128,23 @@ def check(result, building):
         surplus[each["to"]] += rates[each["name"]]
     assert sum(abs(surplus[room]) for room in building["rooms"]) <= tolerance
 
+    weak = []
     for each in building["openings"]:
         drop = float(pressures[each["from"]]) - float(pressures[each["to"]])
         coefficient, exponent = each["coefficient"], each.get("exponent", 0.5)
         if each.get("is_open"):
             coefficient, exponent = each["open_coefficient"], 0.5
+        elif "min_drop" in each and drop < float(each["min_drop"]):
+            weak.append(each["name"])
         expected = float(coefficient) * drop * max(abs(drop), 1e-6) ** (float(exponent) - 1)
         assert abs(float(rates[each["name"]]) - expected) < 1e-8, each
 
     required = [each["name"] for each in building["openings"] if "required" in each]
     assert result["reversed"] == [name for name in required if rates[name] < -tolerance]
     assert result["stagnant"] == [name for name in required if abs(rates[name]) <= tolerance]
-    assert (result["verdict"] == "passed") == all(rates[name] > tolerance for name in required)
+    assert result["weak"] == weak
+    assert (result["verdict"] == "passed") == (
+        not weak and all(rates[name] > tolerance for name in required))
 
 
 def sweep(floors):
@@ -172,6 +177,25 @@ def the_largest_building_at_the_finest_tolerance():
     client, building = Client(), tower(MAX_ROOMS // 50)
     client.call("create", scenario="base", building=building)
     check(client.call("solve", scenario="base", tolerance=0.000001), building)
+
+
+def the_largest_building_with_a_min_drop_on_every_opening():
+    client, building = Client(), tower(MAX_ROOMS // 50)
+    for opening in building["openings"]:
+        opening["required"] = "forward"
+    client.call("create", scenario="plain", building=building)
+    for i, opening in enumerate(building["openings"]):
+        opening["min_drop"] = (2.5, 1000)[i % 2]
+    client.call("create", scenario="strict", building=building)
+    result = client.call("solve", scenario="strict")
+    check(result, building)
+    assert result["solution"] == client.call("solve", scenario="plain")["solution"]
+    assert "door-0-1" in result["weak"] and "door-0-2" not in result["weak"]
+
+    cases = [{"name": "propped", "changes": [{"open": "door-0-1"}]}]
+    study = client.call("study", scenario="strict", cases=cases)
+    assert [case["weak"] for case in client.cases[study["id"]]] == [
+        result["weak"], [name for name in result["weak"] if name != "door-0-1"]]
 
 
 def many_clients_at_once():
@@ -398,6 +422,7 @@ def run(cases, **settings):
 run([
     the_largest_building_and_its_forks,
     the_largest_building_at_the_finest_tolerance,
+    the_largest_building_with_a_min_drop_on_every_opening,
     many_clients_at_once,
     the_most_changes_and_scenarios,
     a_long_solve_holds_nothing_up_and_can_be_canceled,
