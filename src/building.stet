@@ -50,6 +50,14 @@ pub data Description is Json {
 
 // A description that has been checked. It never changes, so copies share their memory.
 pub type Building { pub readonly parts: Frozen<Description> }
+  // Only a door can be open, so a leak is never excused from its min_drop.
+  claim every opening in @parts.openings {
+    if opening.is_open { opening.open_coefficient is not none }
+  }
+
+  claim every opening in @parts.openings {
+    if opening.min_drop is not none { opening.required is not none }
+  }
 
 pub fn Building.new(take parts: Description) -> Building fails Refusal {
   if parts.rooms.size > max_rooms or parts.openings.size + parts.fans.size > max_links {

@@ -1,6 +1,6 @@
 // How the flow through an opening or a fan depends on the pressure drop along it. No flow falls as
 // the drop rises, which is why a building has only one set of balanced flows.
-import ./building { Fan, Opening }
+import ./building { Fan, MinDrop, Opening }
 
 // Below this drop, in Pa, flow is proportional to it. A power law is infinitely steep at zero.
 const laminar_drop = 1e-6
@@ -17,6 +17,11 @@ pub fn of_opening(opening: Opening) -> Law {
   } else {
     :power(opening.coefficient, opening.exponent)
   }
+}
+
+// The solver knows an opening only by its ends and its law.
+pub proof fn min_drop_is_ignored(opening: Opening, min_drop: MinDrop?) {
+  claim identical(of_opening(Opening { ..opening, min_drop }), of_opening(opening))
 }
 
 pub fn of_fan(fan: Fan) -> Law {

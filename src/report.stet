@@ -1,7 +1,7 @@
 // How a solve ended. No other module can make a Report, so the claims here cover every one.
 import json { Json }
 import ./building { Building, Name, Opening }
-import ./solution { Flow, Solution, Tolerance }
+import ./solution { Flow, pressure_in, Solution, Tolerance }
 
 pub type Verdict =
   | passed
@@ -60,6 +60,41 @@ spec fn standing_still(solution: Solution) -> List<Name> {
     .map(flow => flow.name)
 }
 
+spec fn holding_too_little(building: Building, solution: Solution) -> List<Name> {
+  building.parts.openings
+    .filter(opening => falls_short(opening, solution))
+    .map(opening => opening.name)
+}
+
+spec fn falls_short(opening: Opening, solution: Solution) -> Bool {
+  opening.min_drop is some(least)
+    and not opening.is_open
+    and not (pressure_in(solution, opening.from) is some(from)
+      and pressure_in(solution, opening.to) is some(to)
+      and if opening.required == :backward { to - from >= least } else { from - to >= least })
+}
+
+// Every leak and every shut door has at least its min_drop across it.
+spec fn holds_every_min_drop(building: Building, solution: Solution) -> Bool {
+  every opening in building.parts.openings {
+    if opening.min_drop is some(least)
+        and (opening.open_coefficient is none or not opening.is_open) {
+      pressure_in(solution, opening.from) is some(from)
+        and pressure_in(solution, opening.to) is some(to)
+        and ((opening.required == :forward and from - to >= least)
+          or (opening.required == :backward and to - from >= least))
+    }
+  }
+}
+
+// A report doesn't hold its building, so this can't be among the claims on its type.
+pub spec fn is_judged_on(report: Report, building: Building) -> Bool {
+  if report.solution is some(solution) {
+    report.weak == holding_too_little(building, solution)
+      and if report.verdict is :passed { holds_every_min_drop(building, solution) }
+  }
+}
+
 pub fn not_converged() -> Report { Report { verdict: :not_converged } }
 pub fn sealed(take rooms: List<Name>) -> Report { Report { verdict: :sealed, sealed_rooms: rooms } }
 
@@ -67,8 +102,13 @@ pub fn judge(building: Building, take solution: Solution) -> Report {
   claim identical(result.solution, some(old solution))
   claim result.reversed == running_the_wrong_way(old solution)
   claim result.stagnant == standing_still(old solution)
+  claim result.weak == holding_too_little(building, old solution)
   claim (result.verdict is :passed)
-    == every flow in (old solution).flows { course_of(flow, (old solution).tolerance) is :allowed }
+    == (result.weak is some([]) and every flow in (old solution).flows {
+      course_of(flow, (old solution).tolerance) is :allowed
+    })
+
+  claim if result.verdict is :passed { holds_every_min_drop(building, old solution) }
 
   // Every door whose air goes the wrong way is listed, however slight the flow.
   claim result.reversed is some(reversed)

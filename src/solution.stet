@@ -105,9 +105,24 @@ pub fn Solution.check(
 
 // The pressure in each room, and outside.
 pub fn Solution.pressures(self) -> Map<Name, F64> {
-  var pressures = Map.of(@rooms, room => (room.name, room.pressure))
+  claim every place: Name { identical(result.get(place), pressure_in(self, place)) }
+
+  var pressures = Map<Name, F64>()
+  for at, room in @rooms {
+    invariant every place: Name {
+      identical(pressures.get(place), @rooms[..at].last_where(each => each.name == place)?.pressure)
+    }
+
+    pressures[room.name] = room.pressure
+  }
+
   pressures[outside] = 0.0
   pressures
+}
+
+pub spec fn pressure_in(solution: Solution, place: Name) -> F64? {
+  if place == outside { return 0.0 }
+  solution.rooms.last_where(room => room.name == place)?.pressure
 }
 
 pub spec fn covers(solution: Solution, building: Building) -> Bool {

@@ -23,6 +23,7 @@ pub spec fn answers(outcome: Outcome, problem: Problem) -> Bool {
     and (if outcome.report.verdict is :not_converged {
       outcome.iterations == problem.max_iterations
     })
+    and report.is_judged_on(outcome.report, problem.building)
     and if outcome.report.solution is some(found) {
       found.tolerance == problem.tolerance and solution.covers(found, problem.building)
     }
@@ -70,6 +71,7 @@ fn conclusion(problem: Problem, solver: Solver, estimate: Estimate, iterations: 
     found.tolerance == problem.tolerance and solution.covers(found, problem.building)
   }
 
+  claim if result is some(ended) { report.is_judged_on(ended, problem.building) }
   claim if iterations >= problem.max_iterations { result is not none }
   claim if result?.verdict == :not_converged { iterations >= problem.max_iterations }
 

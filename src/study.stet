@@ -3,7 +3,7 @@ import cores
 import ./building { Name }
 import ./cases { Case, Cases }
 import ./refusal { Refusal }
-import ./report { Report, Verdict }
+import ./report { is_judged_on, Report, Verdict }
 import ./solution { Room }
 import ./solve { Problem, solve }
 import ./summary { Added, Summary }
@@ -85,6 +85,7 @@ spec fn is_for(added: Added, case: Case, base: Problem) -> Bool {
 spec fn is_report_on(case: Case, base: Problem, report: Report) -> Bool {
   opaque
   case.applied_to(base.building) returns building
+    and is_judged_on(report, building)
     and if report.solution is some(found) {
       found.tolerance == base.tolerance and solution.covers(found, building)
     }
