@@ -2,8 +2,9 @@
 
 A TCP server for ventilation engineers' tools. Describe a building's rooms, fans and leaks, fork it
 with a door open or a fan stopped, and solve the forks at the same time. The server streams its
-progress, returns every pressure and flow, and lists the doors where air would run the wrong way.
-A study tries every fan stopped and every door open in one request, and finds each door's worst case.
+progress, returns every pressure and flow, and lists the doors where air would run the wrong way or
+that hold too little pressure. A study tries every fan stopped and every door open in one request, and
+finds each door's worst case.
 
     stet build
     tmp/main --listen 127.0.0.1:7400
@@ -56,6 +57,7 @@ may be `outside`, which is at 0 Pa. The drop Δp is the pressure at `from` less 
 | `open_coefficient` | Makes it a door. While it's open, the flow is `open_coefficient` × √Δp |
 | `is_open` | False by default |
 | `required` | `forward` if air has to flow from `from` to `to`, or `backward`. By default it may go either way |
+| `min_drop` | 0.001 to 1000, and only with `required`. The least drop that it has to hold in that direction, unless it's open |
 
 A gap of A m² has a coefficient of about 800 × A. Below 0.000001 Pa, flow is proportional to Δp.
 
@@ -77,13 +79,17 @@ needs under ten.
 
 | `verdict` | Meaning |
 |-|-|
-| `passed` | It converged, and every required flow runs its way by more than the tolerance |
-| `failed` | It converged. `reversed` names the openings that run the wrong way, and `stagnant` those whose required flow is within the tolerance of zero |
+| `passed` | It converged, every required flow runs its way by more than the tolerance, and no opening is weak |
+| `failed` | It converged. `reversed` names the openings that run the wrong way, `stagnant` those whose required flow is within the tolerance of zero, and `weak` the leaks and shut doors that hold less than their `min_drop` |
 | `not_converged` | The iterations ran out |
 | `sealed` | Fans fill or empty the `sealed_rooms`, which have no path to the outside, by the tolerance or more in all |
 
 Only the first two have a `solution`, with its `tolerance`, each `pressure` in `rooms`, and each
 opening's and fan's `rate` in `flows`. A negative rate runs from `to` to `from`.
+
+Only those two have `reversed`, `stagnant` and `weak`, which are in the building's order and may be
+empty. `weak` goes by the pressures that are sent, and exactly `min_drop` is enough. A drop the wrong
+way doesn't count, so an opening can be both reversed and weak.
 
 A result is for the `revision` that it names, which is the one at the time of the request.
 `started_from` names the scenario whose pressures it began with. So that a fork can start from its
@@ -103,8 +109,8 @@ changes, the study's only reply is that error, whose message names the first suc
 would. The others start from its solution, or where it started if it has none.
 
 Each case gets a reply of type `case`, in order, with its `number` (from 1), the `total`, its `name`
-and its `verdict`, and `reversed`, `stagnant` or `sealed_rooms` wherever a solve gives them. No verdict
-stops the rest. The last reply has the type `study`, the `scenario`, its `revision`, and:
+and its `verdict`, and `reversed`, `stagnant`, `weak` or `sealed_rooms` wherever a solve gives them. No
+verdict stops the rest. The last reply has the type `study`, the `scenario`, its `revision`, and:
 
 | Field | Meaning |
 |-|-|
@@ -113,7 +119,8 @@ stops the rest. The last reply has the type `study`, the `scenario`, its `revisi
 | `worst` | An entry for each opening that has a required direction in any case that passed or failed, in order of first appearance: its `name`, the `case` among those in which its `rate` was least, that `rate`, and its `drop` there |
 
 `rate` and `drop` are measured in the direction that the case requires, so negative always means the
-wrong way. An exact tie goes to the earlier case.
+wrong way. An exact tie goes to the earlier case. The least rate needn't come with the least drop, so
+look for weak openings in the `case` replies.
 
 A study counts as one unfinished solve, and is of the scenario at the time of the request. It makes no
 scenario, uses no revision and keeps no solution. It solves one case at a time, and waits for a client
@@ -155,8 +162,12 @@ About a result:
   the check that is proved.
 - The largest building has too few rates for their rounding to use up over a quarter of a tolerance.
 - A solution has the tolerance of its solve, and every room, opening and fan of its building.
-- It passes exactly when every required flow runs its way by more than the tolerance. `reversed` and
-  `stagnant` list just the openings that the table of verdicts says.
+- It passes exactly when every required flow runs its way by more than the tolerance and no opening
+  is weak. `reversed`, `stagnant` and `weak` list just the openings that the table of verdicts says.
+- It never passes while a shut door or a leak has less than its `min_drop` across it, going by its
+  solution's pressures. Nor does a study's case. It has `weak` exactly when it passed or failed.
+- A `min_drop` doesn't alter its opening's law of flow. That a whole solve then gives the same
+  pressures and flows is only tested.
 
 About a study:
 - It's `passed` exactly when all of its cases passed, and so converged, and `failed` exactly when one
