@@ -23,6 +23,8 @@
 ## Other rules
 - A solve starts from the scenario's own solution if that's of its current revision, or else from
   that of its nearest ancestor that has one, or else from its own older one, or else from 0 Pa.
+- A change that only sets a `min_drop` makes a new revision like any other. So a fork's next solve may
+  start from its ancestor's solution and not its own, and end elsewhere within the tolerance.
 - Where a fine tolerance needs it, rates come from more places than the pressures are sent with.
   Solving that scenario again may then take a step, and move them within the tolerance.
 - A released scenario's parent becomes the parent of its forks, and its handle can be used again.
