@@ -160,20 +160,23 @@ About a result:
 - In every solution, the rooms' gaps are within the tolerance, both one by one and added up. This
   rule is **checked on every answer** from the solver, in the exact decimals that are sent, and it's
   the check that is proved.
-- The largest building has too few rates for their rounding to use up over a quarter of a tolerance.
+- Rounding the rates uses up at most a quarter of the tolerance, even in the largest building.
 - A solution has the tolerance of its solve, and every room, opening and fan of its building.
-- It passes exactly when every required flow runs its way by more than the tolerance and no opening
-  is weak. `reversed`, `stagnant` and `weak` list just the openings that the table of verdicts says.
-- It never passes while a shut door or a leak has less than its `min_drop` across it, going by its
-  solution's pressures. Nor does a study's case. It has `weak` exactly when it passed or failed.
-- A `min_drop` doesn't alter its opening's law of flow. That a whole solve then gives the same
-  pressures and flows is only tested.
+- Once it has converged, it passes exactly when every required flow runs its way by more than the
+  tolerance and no opening is weak. `reversed`, `stagnant` and `weak` list just the openings that the
+  table of verdicts says.
+- It never passes while its pressures show less than the `min_drop` across a shut door or a leak. Nor
+  does a study's case. It has `weak` exactly when it passed or failed.
+- Setting a `min_drop` should change no pressure and no flow. What's proved is that the opening passes
+  the same air at the same drop. The rest is only tested, for solves that start from the same
+  pressures. A fork may start from others once it's changed, and then they do move (see REVIEWS.md).
 
 About a study:
 - It's `passed` exactly when all of its cases passed, and so converged, and `failed` exactly when one
   failed. `counts` has the number with each verdict.
 - No case is left out: `as is` comes first, and there's every listed case, or else one for each running
-  fan and each shut door. One that converges is judged on its own building, at the study's tolerance.
+  fan and each shut door. A case that converges is judged on the building that was made for it, at the
+  study's tolerance.
 - No case that passed or failed has a lower required rate through an opening than `worst` gives, and
   each rate there is one that the named case had.
 - It alters no scenario, when it's accepted or as its replies are made.
@@ -194,16 +197,21 @@ About a request, from when it has been parsed until its reply has been made:
   there.
 
 ### Where the proofs stop
-- Each stage is proved by itself: the session, the queues of jobs and news, and the running of a job.
-  It's only tested that a worker runs the job that it took from the queue, and that every solve comes
-  to an end.
+- The pressures aren't proved or checked, and `weak` goes by them. The tolerance limits the error only
+  in the flows. So a door that really holds less than its `min_drop` can pass, most easily if the
+  tolerance is loose or the door is nearly airtight.
+- A drop is worked out in 64-bit floats, so a door at exactly its `min_drop` can be called weak.
+- Each stage is proved by itself: accepting a request, queuing its job, solving or studying, and making
+  the replies. It's only tested that a worker runs the job that it took from the queue, that a study
+  is given that job's building and cases, and that every job comes to an end.
 - Reading and writing JSON, including a request's id and defaults, and sending the replies are only
   tested.
-- A fork or a change is proved to store whatever changes.stet makes of the building. That each change
-  does what it says is only tested.
+- It's only tested that each change is made and does what it says, whether in a `fork`, a `change` or
+  a study's case, listed or default.
 - That a valid `create`, `fork`, `change`, `solve` or `study` is accepted is only tested.
-- In a study, these are only tested: the default cases' order, names and changes, where each case
-  starts, the `case` replies, the refusal of a bad case, and the drops, order and ties in `worst`.
+- In a study, these are only tested: the cases' names, the default cases' order, where each case
+  starts, the verdict and lists in each `case` reply, the refusal of a bad case, and the drops, order
+  and ties in `worst`.
 - The solver's arithmetic isn't proved. A fault there can't yield flows that don't balance, but it
   could yield balanced flows that are wrong, or call a sound building `sealed` or `not_converged`.
 - The server isn't proved free of panics. One in a solve ends it with `stopped`, and one elsewhere
