@@ -60,3 +60,56 @@ A client that paused its reading was reset, and one that filled the memory got a
 - The largest tower, 5,000 rooms joined at random, a chain of 10,000 scenarios, a study of 5,446 cases,
   a small solve beside another client's eight large ones, a stranger's handle, a slow reader, a line
   sent in halves, a cancel, a client that leaves while busy, and a shutdown during a study and a restart.
+
+## 2027-01-08, at e48bdfe
+A second review, of what the first didn't try. One new bug. The code hasn't changed, so the two above
+are still open.
+
+### Bug
+**3. Queuing long studies resets the connection and loses its scenarios, with no `full` first.**
+- Input: start the server with `STET_MEMORY=256M`, and connect one client. Create B with 4,000
+  laboratories, each with its own door, supply and exhaust, and `facade` at coefficient 40000. Every
+  two seconds, send a study of it under a new id, and then a `describe` of a small scenario, and read
+  up to that reply. Each study lists 1,000 cases, and each case puts 200 exhausts, as in
+  `{"put_fan":{"name":"exhaust0007","from":"lab0007","to":"outside","flow":120.5}}`. That's a line of
+  16,030,000 bytes or so, and within every limit.
+- Right answer: each study runs, or is refused with `full` and changes nothing. README.md allows 100
+  unfinished, and the ticket for studies (bf5a03d) says that `busy` and `full` work as for a solve.
+  On the same server, 100 pairs of a `change` and a `solve` did get `full`, and lost nothing.
+- What it did: it accepted three, and reset the connection at the fourth, with no error or `goodbye`.
+  The scenarios and the three studies were lost. With 50 changes in a case (4 MB), it was the 21st.
+- With 1G it was the 30th, and with 2G the 80th, at one a second. With 24 GB all 100 were accepted.
+  Sent without a pause they reset it too, and another client that was idle kept its scenario.
+- README.md warns of resets "on a nearly full server", and says that studies use that memory. I count
+  this as a bug since the server held almost nothing else, and never said that it was short.
+
+### For the owner to decide
+- **Should the order of the rooms be able to change a verdict?** Rooms `ante` and `lab` have no leak
+  to the outside, and a door from `ante` to `lab` (coefficient 10, forward, `min_drop` 2.5). Fans put
+  15.5 into `ante` and take 16 from `lab`. At `tolerance` 1 it's `passed`, at 2.56 Pa. With `lab` listed
+  first it's `failed`, at 2.40 Pa. This is another side of the first review's question on tolerance.
+- **Should a default study also shut each open door?** Give B's door a `min_drop` of 2.5, leave it
+  open, and replace the fans with two exhausts of 5. The study is `passed`, though the door would hold
+  1 Pa when shut. It's as the tickets ask, but no case ever judges that `min_drop`.
+- **Should a sealed duct hide a reversed door?** Lead B's `exhaust` into a room `duct` with no leak, and
+  add a fan of 150 from there to the outside. `stop exhaust` is then `sealed`, and the study is
+  `incomplete`. It doesn't pass, but `worst` has the door at +50, where that case would give it -100.
+- **Should clients have shares of the processor?** The ticket says that a study "holds up no other
+  client", and one doesn't. On four cores, beside 1, 8, 16 and 48 studies of 5,000 rooms joined at
+  random, another client's solve of B took up to 0.002, 0.3, 2.2 and 13.5 s.
+- **Should README.md give the limit on connections?** It's 8 with 256M, 16 with 512M and 64 with 2G.
+  The next client gets the `goodbye` `full`, even when the others are idle and hold only B.
+
+### Tried, with nothing else found
+- 10,000 buildings made from known pressures, half with no path to the outside, shuffled, and created
+  again from `describe`. Every verdict and `weak` was right, and each pressure within 0.002 Pa.
+- 1,770 solves of chains, trees, ladders, grids and cubes of 200 to 5,000 rooms, and of their forks.
+  Two were `not_converged`: a chain of 5,000 with numbers from the whole allowed range, and its fork, at
+  the finest tolerance. The rest took at most 18 iterations, and the slowest, a cube, took 2.9 s.
+- Other spellings of numbers, nulls, escaped and 1,200,000 keys, two changes in one object, half a
+  surrogate pair, CRLF, and lines on each side of 16 MiB. The odd changes went in a study's case too.
+  A byte order mark or a Latin-1 name closes the connection, like the stray lines above.
+- A 90 s upload, a long silence and then a split line, writes that always end within a line, reading
+  at 5 KB/s for 150 s, and closing the sending side before a 77 s study or after 91 unread requests.
+- 120,000 solves and studies and then 3,000 cancels on one connection, with no growth in memory or
+  work left running, and filling and freeing a small server's memory four times.
