@@ -5,7 +5,7 @@ import random
 import streams
 import tasks
 import server/scenarios { checkpoint, send_sigterm, wait, write_bytes }
-import ./building { Description, Fan, MinDrop, Opening }
+import ./building { Description, Fan, FanFlow, MinDrop, Opening }
 import ./cases { ListedCase }
 import ./changes { Change }
 import ./model { draw_request, Model, without_message }
@@ -14,6 +14,7 @@ import ./protocol {
 }
 import ./report { Report }
 import ./samples { case_of, suite }
+import ./solution { Tolerance }
 
 with scenarios
 
@@ -802,8 +803,8 @@ test "weak openings are in the building's order, and an open door excuses no oth
   })
 }
 
-test "a leak passes with exactly its min_drop" {
-  min_drop: MinDrop = each(4.0, 4.001)
+test "a leak passes with 99.9% of its min_drop" {
+  min_drop: MinDrop = each(4.0, 4.001, 4.004, 4.005)
   parts = Description {
     rooms: ["store"],
     openings: [
@@ -823,7 +824,7 @@ test "a leak passes with exactly its min_drop" {
   with_server(() => {
     ended = report_after("ann", create_b(parts))
     expect ended.solution?.rooms is some([store]) and store.pressure == -4.0
-    if min_drop == 4.0 {
+    if min_drop < 4.005 {
       expect ended.verdict is :passed and ended.weak == []
     } else {
       expect ended.verdict is :failed and ended.weak == ["vent"]
@@ -845,5 +846,94 @@ test "a study's case with a weak door fails, and the worst case still goes by th
 
     expect text.count(`"weak":[]`) == 2
     expect text.contains(`"counts":{"passed":2,"failed":1,"not_converged":0,"sealed":0}`)
+  })
+}
+
+fn exhaust_at(flow: FanFlow) -> Change { :put_fan(Fan { ..one_lab().fans[1], flow }) }
+
+fn solved_at(tolerance: Tolerance, scenario: Str) -> Solved {
+  result_of(9, call("ann", [:solve(Solve { id: 9, scenario, tolerance })]))
+}
+
+fn door_rate(solved: Solved) -> F64? {
+  solved.report.value.solution.map(found => hundredths(F64(found.flows[1].rate)))
+}
+
+test "a case's weak door fails, though the pressures that it starts from are close enough" {
+  var parts = lab_holding(2.5), tolerance: Tolerance = 5, slower = exhaust_at(112.0)
+  parts.fans[1].flow = 116.0
+  door = parts.openings[1]
+  match each("as it is", "turned", "nearly airtight") {
+    "turned" => parts.openings[1] = Opening {
+      ..door,
+      from: "lab",
+      to: "corridor",
+      required: :backward,
+    }
+    "nearly airtight" => {
+      parts.openings[1].coefficient = 0.01
+      parts.fans[1].flow = 100.016
+      tolerance = 0.001
+      slower = exhaust_at(100.0151)
+    }
+    else => {}
+  }
+
+  asked = Study { id: 2, scenario: "b", cases: [case_of("setback", [slower])], tolerance }
+  with_server(() => {
+    expect digest(call("ann", [create_b(parts), :study(asked)]))[..3]
+      == ["1/2 as is: passed", "2/2 setback: failed, door weak", "b at revision 1: failed"]
+  })
+}
+
+test "a weak door between sealed rooms fails, whichever is listed first" {
+  var parts = Description {
+    rooms: ["ante", "lab"],
+    openings: [Opening { ..lab_holding(2.5).openings[1], from: "ante", open_coefficient: none }],
+    fans: [
+      Fan { name: "in", from: "outside", to: "ante", flow: 15.5 },
+      Fan { name: "out", from: "lab", to: "outside", flow: 16.0 },
+    ],
+  }
+
+  if each(false, true) { parts.rooms.reverse() }
+  with_server(() => {
+    _ = call("ann", [create_b(parts)])
+    ended = solved_at(1, "b").report.value
+    expect ended.verdict is :failed and ended.weak == ["door"]
+  })
+}
+
+test "a loose tolerance can get a sound door called weak, and a finer one settles it" {
+  var parts = lab_holding(2.5)
+  parts.fans[1].flow = 116.0
+  with_server(() => {
+    expect report_after("ann", create_b(parts)).verdict is :passed
+    _ = call("ann", [fork(2, "f", "b", [exhaust_at(120.0)])])
+
+    loose = solved_at(5, "f")
+    expect loose.iterations == 0 and hundredths(loose.imbalance) == 4.0
+    expect door_rate(loose) == 16.0
+    expect loose.report.value.verdict is :failed and loose.report.value.weak == ["door"]
+
+    fine = solved_at(0.001, "f")
+    expect fine.report.value.verdict is :passed and door_rate(fine) == 20.0
+  })
+}
+
+test "a door that's designed for exactly its min_drop passes" {
+  var linear = lab_holding(2.5)
+  linear.openings[1] = Opening { ..linear.openings[1], coefficient: 10.4, exponent: 1.0 }
+  linear.fans[1].flow = 126.0
+  with_server(() => {
+    ended = report_after("ann", create_b(linear))
+    expect ended.verdict is :passed
+    expect ended.solution is some(found)
+      and found.rooms.map(room => hundredths(room.pressure)) == [-2.6, -5.1]
+
+    expect report_after("bob", create_b(lab_holding(25.0))).verdict is :passed
+    expect report_after("cat", create_b(lab_holding(25.02))).verdict is :passed
+    short = report_after("dan", create_b(lab_holding(25.03)))
+    expect short.verdict is :failed and short.weak == ["door"]
   })
 }
