@@ -2,6 +2,7 @@ import json
 import random
 import ./building { Description, Fan, MinDrop, Opening }
 import ./changes { applied, Change }
+import ./model { plain_flows }
 import ./samples { suite, tangle, with_min_drops }
 import ./solution { LitersPerSecond }
 
@@ -341,4 +342,50 @@ test "the weak openings are those that a client would find from the pressures se
   after = outcome_of(problem_of(Building(parts))).report
   expect after.weak == weak
   expect after.verdict == if weak.is_empty() { before.verdict } else { :failed }
+}
+
+// Returns a building and its real pressures, which owe nothing to the solver. They're drawn first,
+// and then each opening gets a fan that carries its air back.
+fn with_known_pressures(edit rng: random.Rng) -> (Description, List<Room>) {
+  var parts = Description { ..tangle(edit rng, rng.between(1, 6)), fans: [] }
+  for edit opening in parts.openings {
+    if rng.chance(0.3) { opening.coefficient = 0.01 }
+  }
+
+  pressures = parts.rooms.map(_ => F64(rng.between(-120, 120)) / 4.0)
+  for i, flow in plain_flows(parts, pressures) {
+    opening = parts.openings[i]
+    (from, to) = if flow > 0.0 { (opening.to, opening.from) } else { (opening.from, opening.to) }
+    parts.fans.push(Fan { name: "return-{i}", from, to, flow: flow.abs() })
+    parts.openings[i].required = if flow > 0.0 { :forward } else { :backward }
+  }
+
+  rooms = List.filled_by(pressures.size, i => Room { name: parts.rooms[i], pressure: pressures[i] })
+  (parts, rooms)
+}
+
+test "a really weak opening is always listed, and a sound one isn't at a fine tolerance" (
+  seed: u32,
+) {
+  var rng = random.new(seed), really_weak = List<Name>()
+  (drawn, real) = with_known_pressures(edit rng)
+  var parts = drawn
+  for edit opening in parts.openings {
+    share_held = [0.5, 0.95, 0.998, 1.0, 2.0][rng.below(5)]
+    opening.min_drop = MinDrop.of(plain_drop(opening, real) / share_held) else continue
+    if share_held < 0.999 and not opening.is_open { really_weak.push(opening.name) }
+  }
+
+  problem = problem_of(Building(parts))
+  tolerances: List<Tolerance> = [0.000001, 0.001, 1, 100]
+  for tolerance in tolerances {
+    for scale in [0.0, 0.9, 1.003, 1.1, 3.0] {
+      start = Frozen.of(real.map(room => Room { ..room, pressure: room.pressure * scale }))
+      ended = outcome_of(Problem { ..problem, start, tolerance }).report
+      weak = ended.weak else panic("it converged")
+      expect really_weak.all(name => weak.has(name))
+      if not really_weak.is_empty() { expect ended.verdict is :failed }
+      if tolerance == 0.000001 { expect weak == really_weak }
+    }
+  }
 }
