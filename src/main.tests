@@ -912,7 +912,7 @@ test "a loose tolerance can get a sound door called weak, and a finer one settle
     _ = call("ann", [fork(2, "f", "b", [exhaust_at(120.0)])])
 
     loose = solved_at(5, "f")
-    expect loose.iterations == 0 and hundredths(loose.imbalance) == 4.0
+    expect loose.iterations == 0 and hundredths(loose.report.value.imbalance) == 4.0
     expect door_rate(loose) == 16.0
     expect loose.report.value.verdict is :failed and loose.report.value.weak == ["door"]
 

@@ -270,7 +270,7 @@ fn Running.is_answered_by(self, solved: Solved) -> Bool {
   flows = plain_flows(parts, found.rooms.map(room => room.pressure))
   found.tolerance == @call.tolerance
     and report.weak == []
-    and solved.imbalance <= F64(@call.tolerance)
+    and report.imbalance <= F64(@call.tolerance)
     and found.rooms.map(room => room.name) == parts.rooms
     and (every i in 0..flows.size { (F64(found.flows[i].rate) - flows[i]).abs() < 1e-8 })
     and if parts.fans[2].is_running {

@@ -73,7 +73,6 @@ pub data Solved {
   revision: Int,
   started_from: Name?,
   iterations: Int,
-  imbalance: F64,
   report: Flat<Report>,
 }
 

@@ -10,6 +10,7 @@ pub type Verdict =
   | sealed         // Fans move air into or out of rooms that have no opening to make up for it.
 
 pub type Report {
+  pub readonly imbalance: F64,  // What was left when the solver stopped.
   pub readonly verdict: Verdict,
   pub readonly reversed: List<Name>? = none,
   pub readonly stagnant: List<Name>? = none,
@@ -95,11 +96,14 @@ pub spec fn is_judged_on(report: Report, building: Building) -> Bool {
   }
 }
 
-pub fn not_converged() -> Report { Report { verdict: :not_converged } }
-pub fn sealed(take rooms: List<Name>) -> Report { Report { verdict: :sealed, sealed_rooms: rooms } }
+pub fn not_converged(imbalance: F64) -> Report { Report { imbalance, verdict: :not_converged } }
 
-pub fn judge(building: Building, take solution: Solution) -> Report {
-  claim identical(result.solution, some(old solution))
+pub fn sealed(take rooms: List<Name>, imbalance: F64) -> Report {
+  Report { imbalance, verdict: :sealed, sealed_rooms: rooms }
+}
+
+pub fn judge(building: Building, take solution: Solution, imbalance: F64) -> Report {
+  claim identical(result.solution, some(old solution)) and identical(result.imbalance, imbalance)
   claim result.reversed == running_the_wrong_way(old solution)
   claim result.stagnant == standing_still(old solution)
   claim result.weak == holding_too_little(building, old solution)
@@ -120,7 +124,8 @@ pub fn judge(building: Building, take solution: Solution) -> Report {
   (reversed, stagnant) = (names_of(solution, :reversed), names_of(solution, :stagnant))
   weak = weak_openings(building, solution)
   is_sound = reversed.is_empty() and stagnant.is_empty() and weak.is_empty()
-  Report { verdict: if is_sound { :passed } else { :failed }, reversed, stagnant, weak, solution }
+  verdict: Verdict = if is_sound { :passed } else { :failed }
+  Report { imbalance, verdict, reversed, stagnant, weak, solution }
 }
 
 fn weak_openings(building: Building, solution: Solution) -> List<Name> {

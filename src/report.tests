@@ -10,7 +10,7 @@ fn judged(rate: F64, required: Direction?) -> Report {
     ],
   })
 
-  judge(building, Solution.check(building, [0.0], [rate, rate], 0.5) else panic("it balances"))
+  judge(building, Solution.check(building, [0.0], [rate, rate], 0.5) else panic("it balances"), 0.0)
 }
 
 test "a flow passes if it clearly runs the required way, or has none" {
@@ -49,7 +49,7 @@ fn judged_at(drop: F64, rate: F64, is_open: Bool = false) -> Report {
 
   building = Building(Description { rooms: ["lab"], openings: [door, vent] })
   found = Solution.check(building, [-drop], [sign * rate, rate], 0.5) else panic("it balances")
-  judge(building, found)
+  judge(building, found, 0.0)
 }
 
 test "exactly the min_drop is enough, and the tolerance doesn't make up for less" {

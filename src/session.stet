@@ -214,20 +214,12 @@ pub fn Session.hear(edit self, ticket: Ticket, take news: News) -> Reply {
 
 fn Session.finish(edit self, call: Unfinished, take outcome: Outcome) -> Reply {
   Unfinished { id, scenario, revision, started_from } = call
-  Outcome { iterations, imbalance, report } = take outcome
+  Outcome { iterations, report } = take outcome
   if report.solution is some(found) {
     @workspace.keep_solution(scenario, LastSolution { revision, rooms: Frozen.of(found.rooms) })
   }
 
-  :result(Solved {
-    id,
-    scenario,
-    revision,
-    started_from,
-    iterations,
-    imbalance,
-    report: Flat(report),
-  })
+  :result(Solved { id, scenario, revision, started_from, iterations, report: Flat(report) })
 }
 
 // The rest of this file defines the terms that the claims above use.
@@ -327,7 +319,6 @@ spec fn is_reply_for(call: Unfinished, news: News, reply: Reply) -> Bool {
       and solved.revision == call.revision
       and solved.started_from == call.started_from
       and solved.iterations == outcome.iterations
-      and identical(solved.imbalance, outcome.imbalance)
       and identical(solved.report.value, outcome.report)
     :case(report) =>
       reply is :case(ended) and ended.id == call.id and identical(ended.report.value, report)

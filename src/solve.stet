@@ -14,7 +14,7 @@ pub data Problem {
   max_iterations: IterationLimit,
 }
 
-pub data Outcome { iterations: Int, imbalance: F64, report: Report }
+pub data Outcome { iterations: Int, report: Report }
 
 // What's judged is the whole of the problem's building, at its tolerance. The solver takes no more
 // steps than it's allowed, and doesn't give up sooner.
@@ -48,10 +48,9 @@ pub fn solve<E>(problem: Problem, on_progress: fn(Int, F64) fails E) -> Outcome?
   loop {
     invariant 0 <= iterations <= problem.max_iterations
 
-    imbalance = estimate.imbalance()
-    on_progress(iterations, imbalance)
+    on_progress(iterations, estimate.imbalance())
     if try cores.compute(() => conclusion(problem, solver, estimate, iterations)) is some(report) {
-      return Outcome { iterations, imbalance, report }
+      return Outcome { iterations, report }
     }
 
     estimate = try cores.compute(() => solver.round_off(solver.step(estimate), problem.tolerance))
@@ -76,14 +75,15 @@ fn conclusion(problem: Problem, solver: Solver, estimate: Estimate, iterations: 
   claim if result?.verdict == :not_converged { iterations >= problem.max_iterations }
 
   Problem { building, tolerance, max_iterations, .. } = problem
+  imbalance = estimate.imbalance()
   sealed_rooms = solver.rooms_that_cannot_balance(tolerance)
-  if not sealed_rooms.is_empty() { return report.sealed(sealed_rooms) }
+  if not sealed_rooms.is_empty() { return report.sealed(sealed_rooms, imbalance) }
 
-  if estimate.imbalance() <= F64(tolerance)
+  if imbalance <= F64(tolerance)
       and Solution.check(building, estimate.room_pressures(), estimate.flows, tolerance)
         is some(found) {
-    return report.judge(building, found)
+    return report.judge(building, found, imbalance)
   }
 
-  if iterations >= max_iterations { report.not_converged() } else { none }
+  if iterations >= max_iterations { report.not_converged(imbalance) } else { none }
 }

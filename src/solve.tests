@@ -115,7 +115,7 @@ test "absurd buildings end in a report that can be sent" (seed: u32) {
   for edit fan in parts.fans { fan.flow = [0.0, 0.001, 100_000.0][rng.below(3)] }
 
   outcome = outcome_of(problem_of(Building(parts)))
-  expect outcome.imbalance.is_finite()
+  expect outcome.report.imbalance.is_finite()
   expect json.decode_strict<Report>(json.encode(outcome.report), accepts_non_finite: false)
     == outcome.report
 }
@@ -212,7 +212,7 @@ test "many rooms converge at the finest tolerance, though each one's rates have 
   }
 
   outcome = outcome_of(Problem { ..problem_of(Building(parts)), tolerance: 0.000001 })
-  expect outcome.imbalance < 0.000001
+  expect outcome.report.imbalance < 0.000001
   expect outcome.report.verdict is :passed
 }
 
@@ -244,7 +244,8 @@ test "any unsealed building converges at the finest tolerance, even from another
   for _ in 0..4 {
     building = Building(extreme(edit rng, rng.between(1, 20)))
     outcome = outcome_of(Problem { ..problem_of(building), start, tolerance: 0.000001 })
-    found = outcome.report.solution else panic("it stalled at an imbalance of {outcome.imbalance}")
+    found =
+      outcome.report.solution else panic("it stalled at an imbalance of {outcome.report.imbalance}")
     start = Frozen.of(found.rooms)
   }
 }

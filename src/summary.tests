@@ -14,6 +14,7 @@ fn through_door(rate: F64, required: Direction?) -> Report {
   judge(
     building,
     Solution.check(building, [-2.0 * rate], [rate, rate], 0.5) else panic("it balances"),
+    imbalance: 0.0,
   )
 }
 
@@ -26,7 +27,7 @@ fn summary_of(reports: [Report]) -> Summary {
 
 test "a study passes if all its cases do, fails if any does, and is otherwise incomplete" {
   (passed, failed) = (through_door(5.0, :forward), through_door(-5.0, :forward))
-  unsure = each(not_converged(), sealed(["lab"]))
+  unsure = each(not_converged(9.0), sealed(["lab"], 9.0))
   expect summary_of([passed, passed]).verdict() is :passed
   expect summary_of([passed, unsure, passed]).verdict() is :incomplete
   expect summary_of([unsure, failed, passed]).verdict() is :failed
