@@ -1,9 +1,7 @@
 # Notes
 
 ## Open questions about the spec
-- Is a door weak if it has its `min_drop` across it, but the wrong way? For now it is: the drop is
-  measured in the required direction, as in `worst`, so the door is in both `reversed` and `weak`.
-  The verdict is `failed` on either reading.
+None.
 
 ## Rules that must always hold
 1. A scenario that hasn't converged is never reported as passing.
@@ -17,7 +15,8 @@
 7. A study passes only if every one of its cases converged and passed, with none left out.
 8. No case that passed or failed has a lower required rate through an opening than its `worst` gives.
 9. A study alters no scenario.
-10. A scenario never passes while a shut door or a leak has less than its `min_drop` across it.
+10. A scenario never passes while a shut door or a leak really holds less than 99.9% of its
+    `min_drop`, whatever the tolerance and wherever the solve starts.
 11. Setting a `min_drop` changes no pressure and no flow.
 
 ## Other rules
@@ -36,8 +35,8 @@
   removed only along with the openings and fans that lead to it.
 - Openings and fans share one set of names. A name has no control characters.
 - A scenario with no required direction passes once it converges.
-- The drop that's compared with a `min_drop` is one sent pressure less the other, in 64-bit floats,
-  with no allowance for the tolerance. A door designed for just its `min_drop` may fall either side.
+- Whether an opening is weak is worked out from the `rate` and `imbalance` that are sent, in 64-bit
+  floats.
 - An open door is excused only from its `min_drop`. It can still be reversed or stagnant, and its
   `min_drop` still needs a required direction.
 - In a sealed group of rooms whose fans match, pressures are relative to its first room.

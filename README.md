@@ -80,7 +80,7 @@ needs under ten.
 | `verdict` | Meaning |
 |-|-|
 | `passed` | It converged, every required flow runs its way by more than the tolerance, and no opening is weak |
-| `failed` | It converged. `reversed` names the openings that run the wrong way, `stagnant` those whose required flow is within the tolerance of zero, and `weak` the leaks and shut doors that hold less than their `min_drop` |
+| `failed` | It converged. `reversed` names the openings that run the wrong way, `stagnant` those whose required flow is within the tolerance of zero, and `weak` the leaks and shut doors that may not hold their `min_drop`, by the rule below |
 | `not_converged` | The iterations ran out |
 | `sealed` | Fans fill or empty the `sealed_rooms`, which have no path to the outside, by the tolerance or more in all |
 
@@ -88,8 +88,13 @@ Only the first two have a `solution`, with its `tolerance`, each `pressure` in `
 opening's and fan's `rate` in `flows`. A negative rate runs from `to` to `from`.
 
 Only those two have `reversed`, `stagnant` and `weak`, which are in the building's order and may be
-empty. `weak` goes by the pressures that are sent, and exactly `min_drop` is enough. A drop the wrong
-way doesn't count, so an opening can be both reversed and weak.
+empty.
+
+An opening is weak if its rate in the required direction, less the result's `imbalance`, is less than
+the air that it would pass at 99.9% of its `min_drop`. A rate can be off by as much as the imbalance,
+so **a loose tolerance can get a sound door called weak, and a finer one settles it.** Each case of a
+study goes by its own imbalance. A drop the wrong way doesn't count, so an opening can be both
+reversed and weak.
 
 A result is for the `revision` that it names, which is the one at the time of the request.
 `started_from` names the scenario whose pressures it began with. So that a fork can start from its
@@ -165,8 +170,9 @@ About a result:
 - Once it has converged, it passes exactly when every required flow runs its way by more than the
   tolerance and no opening is weak. `reversed`, `stagnant` and `weak` list just the openings that the
   table of verdicts says.
-- It never passes while its pressures show less than the `min_drop` across a shut door or a leak. Nor
-  does a study's case. It has `weak` exactly when it passed or failed.
+- It never passes while a shut door's or a leak's rate, less the result's `imbalance`, is under what the
+  server's flow law gives at 99.9% of its `min_drop`. Nor does a study's case. It has `weak` exactly
+  when it passed or failed.
 - Setting a `min_drop` should change no pressure and no flow. What's proved is that the opening passes
   the same air at the same drop. The rest is only tested, for solves that start from the same
   pressures. A fork may start from others once it's changed, and then they do move (see REVIEWS.md).
@@ -197,10 +203,9 @@ About a request, from when it has been parsed until its reply has been made:
   there.
 
 ### Where the proofs stop
-- The pressures aren't proved or checked, and `weak` goes by them. The tolerance limits the error only
-  in the flows. So a door that really holds less than its `min_drop` can pass, most easily if the
-  tolerance is loose or the door is nearly airtight.
-- A drop is worked out in 64-bit floats, so a door at exactly its `min_drop` can be called weak.
+- The pressures aren't proved or checked, and the tolerance limits the error only in the flows.
+- That a door which passes really holds its `min_drop` is only tested. It rests on the flow law and the
+  `imbalance`, which aren't proved, and is as exact as a rate's 11 places.
 - Each stage is proved by itself: accepting a request, queuing its job, solving or studying, and making
   the replies. It's only tested that a worker runs the job that it took from the queue, that a study
   is given that job's building and cases, and that every job comes to an end.
@@ -221,6 +226,9 @@ About a request, from when it has been parsed until its reply has been made:
 - On drawn buildings, against plain versions of the rules: what each change does, that the solver
   converges, even at the finest tolerance, that its flows obey the laws above, and which sealed rooms
   are named. Also that a study gives what a fork and a solve for each case would.
+- On drawn buildings whose real pressures are known, at several tolerances and from several starts:
+  that an opening which really holds under 99.9% of its `min_drop` is always weak, and that one which
+  holds all of it isn't at the finest tolerance.
 - On drawn sequences of requests, against a plain model of a connection: each reply, where a solve
   starts, and that two clients at once never see each other's scenarios.
 - With a slow client: that a request doesn't wait behind a long line of results, and that a

@@ -1,7 +1,11 @@
 // How a solve ended. No other module can make a Report, so the claims here cover every one.
 import json { Json }
 import ./building { Building, Name, Opening }
-import ./solution { Flow, pressure_in, Solution, Tolerance }
+import ./law
+import ./solution { Flow, LitersPerSecond, Solution, Tolerance }
+
+// An opening has to hold this much of its min_drop, so one that's designed for just that passes.
+const min_drop_share = 0.999
 
 pub type Verdict =
   | passed
@@ -61,29 +65,31 @@ spec fn standing_still(solution: Solution) -> List<Name> {
     .map(flow => flow.name)
 }
 
-spec fn holding_too_little(building: Building, solution: Solution) -> List<Name> {
-  building.parts.openings
-    .filter(opening => falls_short(opening, solution))
-    .map(opening => opening.name)
+spec fn holding_too_little(building: Building, solution: Solution, imbalance: F64) -> List<Name> {
+  range_list(0, building.parts.openings.size).filter_map(i => {
+    opening = building.parts.openings[i]
+    if falls_short(opening, solution.flows.get(i), imbalance) { opening.name } else { none }
+  })
 }
 
-spec fn falls_short(opening: Opening, solution: Solution) -> Bool {
+spec fn falls_short(opening: Opening, flow: Flow?, imbalance: F64) -> Bool {
   opening.min_drop is some(least)
     and not opening.is_open
-    and not (pressure_in(solution, opening.from) is some(from)
-      and pressure_in(solution, opening.to) is some(to)
-      and if opening.required == :backward { to - from >= least } else { from - to >= least })
+    and not (flow?.rate is some(rate)
+      and (if opening.required == :backward { -F64(rate) } else { F64(rate) }) - imbalance
+        >= law.of_opening(opening).flow(0.999 * least))
 }
 
-// Every leak and every shut door has at least its min_drop across it.
-spec fn holds_every_min_drop(building: Building, solution: Solution) -> Bool {
-  every opening in building.parts.openings {
+// Every leak and every shut door passes the air that it would at 99.9% of its min_drop, even if its
+// rate is too high by all of the imbalance.
+spec fn holds_every_min_drop(building: Building, solution: Solution, imbalance: F64) -> Bool {
+  every i, opening in building.parts.openings {
     if opening.min_drop is some(least)
         and (opening.open_coefficient is none or not opening.is_open) {
-      pressure_in(solution, opening.from) is some(from)
-        and pressure_in(solution, opening.to) is some(to)
-        and ((opening.required == :forward and from - to >= least)
-          or (opening.required == :backward and to - from >= least))
+      needed = law.Law.power(opening.coefficient, opening.exponent).flow(0.999 * least)
+      solution.flows.get(i) is some(flow)
+        and ((opening.required == :forward and F64(flow.rate) - imbalance >= needed)
+          or (opening.required == :backward and -F64(flow.rate) - imbalance >= needed))
     }
   }
 }
@@ -91,8 +97,10 @@ spec fn holds_every_min_drop(building: Building, solution: Solution) -> Bool {
 // A report doesn't hold its building, so this can't be among the claims on its type.
 pub spec fn is_judged_on(report: Report, building: Building) -> Bool {
   if report.solution is some(solution) {
-    report.weak == holding_too_little(building, solution)
-      and if report.verdict is :passed { holds_every_min_drop(building, solution) }
+    report.weak == holding_too_little(building, solution, report.imbalance)
+      and if report.verdict is :passed {
+        holds_every_min_drop(building, solution, report.imbalance)
+      }
   }
 }
 
@@ -106,13 +114,13 @@ pub fn judge(building: Building, take solution: Solution, imbalance: F64) -> Rep
   claim identical(result.solution, some(old solution)) and identical(result.imbalance, imbalance)
   claim result.reversed == running_the_wrong_way(old solution)
   claim result.stagnant == standing_still(old solution)
-  claim result.weak == holding_too_little(building, old solution)
+  claim result.weak == holding_too_little(building, old solution, imbalance)
   claim (result.verdict is :passed)
     == (result.weak is some([]) and every flow in (old solution).flows {
       course_of(flow, (old solution).tolerance) is :allowed
     })
 
-  claim if result.verdict is :passed { holds_every_min_drop(building, old solution) }
+  claim if result.verdict is :passed { holds_every_min_drop(building, old solution, imbalance) }
 
   // Every door whose air goes the wrong way is listed, however slight the flow.
   claim result.reversed is some(reversed)
@@ -122,24 +130,27 @@ pub fn judge(building: Building, take solution: Solution, imbalance: F64) -> Rep
     }
 
   (reversed, stagnant) = (names_of(solution, :reversed), names_of(solution, :stagnant))
-  weak = weak_openings(building, solution)
+  weak = weak_openings(building, solution, imbalance)
   is_sound = reversed.is_empty() and stagnant.is_empty() and weak.is_empty()
   verdict: Verdict = if is_sound { :passed } else { :failed }
   Report { imbalance, verdict, reversed, stagnant, weak, solution }
 }
 
-fn weak_openings(building: Building, solution: Solution) -> List<Name> {
-  pressures = solution.pressures()
-  building.parts.openings
-    .filter(opening => is_weak(opening, pressures))
-    .map(opening => opening.name)
+fn weak_openings(building: Building, solution: Solution, imbalance: F64) -> List<Name> {
+  var weak = List<Name>()
+  for i, opening in building.parts.openings {
+    if is_weak(opening, solution.flows[i].rate, imbalance) { weak.push(opening.name) }
+  }
+
+  weak
 }
 
-fn is_weak(opening: Opening, pressures: Map<Name, F64>) -> Bool {
+// This goes by the rate, since that's off by at most the imbalance. A pressure has no such limit.
+fn is_weak(opening: Opening, rate: LitersPerSecond, imbalance: F64) -> Bool {
   min_drop = opening.min_drop else return false
-  (from, to) = (pressures[opening.from], pressures[opening.to])
-  drop = if opening.required == :backward { to - from } else { from - to }
-  not (opening.is_open or drop >= min_drop)
+  required_rate = if opening.required == :backward { -F64(rate) } else { F64(rate) }
+  needed = law.of_opening(opening).flow(min_drop_share * min_drop)
+  not (opening.is_open or required_rate - imbalance >= needed)
 }
 
 fn names_of(solution: Solution, course: Course) -> List<Name> {

@@ -1,4 +1,4 @@
-import ./building { Description, Direction }
+import ./building { Coefficient, Description, Direction }
 
 // Judges a room that air passes straight through at the given rate, with a tolerance of 0.5.
 fn judged(rate: F64, required: Direction?) -> Report {
@@ -30,9 +30,14 @@ test "a flow that's too slight to be sure of is listed as stagnant" {
   expect report.verdict is :failed and report.reversed == [] and report.stagnant == ["door"]
 }
 
-// Judges a door that has to hold 4 Pa into a lab, whichever way the door is described. The drop and
-// the rate are both into the lab.
-fn judged_at(drop: F64, rate: F64, is_open: Bool = false) -> Report {
+// Judges a door that has to hold 4 Pa into a lab, whichever way the door is described. The rate is
+// into the lab.
+fn judged_at(
+  rate: F64,
+  imbalance: F64 = 0.0,
+  coefficient: Coefficient = 1.0,
+  is_open: Bool = false,
+) -> Report {
   (from, to, required, sign) =
     each(("outside", "lab", Direction.forward, 1.0), ("lab", "outside", Direction.backward, -1.0))
   vent = Opening { name: "vent", from: "lab", to: "outside", coefficient: 1.0 }
@@ -41,6 +46,7 @@ fn judged_at(drop: F64, rate: F64, is_open: Bool = false) -> Report {
     name: "door",
     from,
     to,
+    coefficient,
     open_coefficient: 9.0,
     is_open,
     required,
@@ -48,29 +54,32 @@ fn judged_at(drop: F64, rate: F64, is_open: Bool = false) -> Report {
   }
 
   building = Building(Description { rooms: ["lab"], openings: [door, vent] })
-  found = Solution.check(building, [-drop], [sign * rate, rate], 0.5) else panic("it balances")
-  judge(building, found, 0.0)
+  found = Solution.check(building, [0.0], [sign * rate, rate], 0.5) else panic("it balances")
+  judge(building, found, imbalance)
 }
 
-test "exactly the min_drop is enough, and the tolerance doesn't make up for less" {
-  (enough, short) = (judged_at(4.0, rate: 2.0), judged_at(3.9999999999999996, rate: 2.0))
+test "the air at 99.9% of the min_drop is enough, once the imbalance is taken off the rate" {
+  // 3.996^0.5 = 1.998999749874...
+  imbalance = each(0.0, 0.25)
+  enough = judged_at(1.99899974988 + imbalance, imbalance)
+  short = judged_at(1.99899974987 + imbalance, imbalance)
   expect enough.verdict is :passed and enough.weak == []
   expect short.verdict is :failed and short.weak == ["door"]
 }
 
 test "a drop the wrong way doesn't count toward a min_drop" {
-  report = judged_at(-100.0, rate: -10.0)
+  report = judged_at(-10.0)
   expect report.reversed == ["door"] and report.weak == ["door"]
 }
 
 test "a stagnant door fails, and is weak only if its drop is too small" {
-  (still, tight) = (judged_at(0.0, rate: 0.0), judged_at(9.0, rate: 0.1))
+  (still, tight) = (judged_at(0.0), judged_at(0.1, coefficient: 0.03))
   expect still.verdict is :failed and still.stagnant == ["door"] and still.weak == ["door"]
   expect tight.verdict is :failed and tight.stagnant == ["door"] and tight.weak == []
 }
 
 test "an open door is excused from its min_drop, but not from its direction" {
   rate = each(-2.0, 0.0, 2.0)
-  report = judged_at(rate / 100.0, rate, is_open: true)
+  report = judged_at(rate, is_open: true)
   expect report.weak == [] and (report.verdict is :passed) == (rate > 0.0)
 }

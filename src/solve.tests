@@ -327,17 +327,19 @@ fn plain_drop(opening: Opening, rooms: [Room]) -> F64 {
   if opening.required == :forward { drop } else { -drop }
 }
 
-test "the weak openings are those that a client would find from the pressures sent" (seed: u32) {
+test "the weak openings are those that a client would find from the rates sent" (seed: u32) {
   var rng = random.new(seed)
   var parts = tangle(edit rng, rng.between(1, 8)), weak = List<Name>()
   before = json.decode<Report>(json.encode(outcome_of(problem_of(Building(parts))).report))
   sent = before.solution else panic("it converged")
-  for edit opening in parts.openings {
+  for i, edit opening in parts.openings {
     if opening.required is none { continue }
     drop = plain_drop(opening, sent.rooms)
-    min_drop = MinDrop.of(drop.abs() * [0.5, 1.0, 1.0 + 1e-15, 2.0][rng.below(4)]) else continue
+    min_drop = MinDrop.of(drop.abs() * [0.5, 1.0, 1.001, 1.0011, 2.0][rng.below(5)]) else continue
     opening.min_drop = min_drop
-    if drop < min_drop and not opening.is_open { weak.push(opening.name) }
+    rate = F64(sent.flows[i].rate) * if opening.required == :forward { 1.0 } else { -1.0 }
+    needed = opening.coefficient * (0.999 * min_drop).pow(opening.exponent)
+    if rate - before.imbalance < needed and not opening.is_open { weak.push(opening.name) }
   }
 
   after = outcome_of(problem_of(Building(parts))).report

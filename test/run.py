@@ -134,8 +134,10 @@ def check(result, building):
         coefficient, exponent = each["coefficient"], each.get("exponent", 0.5)
         if each.get("is_open"):
             coefficient, exponent = each["open_coefficient"], 0.5
-        elif "min_drop" in each and drop < float(each["min_drop"]):
-            weak.append(each["name"])
+        elif "min_drop" in each:
+            needed = float(coefficient) * (0.999 * float(each["min_drop"])) ** float(exponent)
+            if rates[each["name"]] - result["imbalance"] < needed:
+                weak.append(each["name"])
         expected = float(coefficient) * drop * max(abs(drop), 1e-6) ** (float(exponent) - 1)
         assert abs(float(rates[each["name"]]) - expected) < 1e-8, each
 
