@@ -937,3 +937,29 @@ test "a door that's designed for exactly its min_drop passes" {
     expect short.verdict is :failed and short.weak == ["door"]
   })
 }
+
+test "setting, altering or removing a min_drop leaves a solved fork's pressures and flows" {
+  var parts = one_lab()
+  parts.fans[1].flow = 116.0
+  min_drops: List<MinDrop?> = [2.5, 2.0, none]
+  with_server(() => {
+    _ = call("ann", [create_b(parts), fork(2, "f", "b", [exhaust_at(115.1)])])
+    for scenario in ["f", "b"] { _ = solved_at(1, scenario) }
+    before = solved_at(1, "f")
+    found = before.report.value.solution else panic("it converged")
+    expect found.rooms.map(room => hundredths(room.pressure)) == [-1.51, -3.79]
+    expect door_rate(before) == 15.1
+
+    for i, min_drop in min_drops {
+      _ = call("ann", [change(3, "f", [:put_opening(lab_holding(min_drop).openings[1])])])
+      after = solved_at(1, "f")
+      ended = after.report.value
+      expect after.revision == 3 + i and ended.solution == found
+      if min_drop == 2.5 {
+        expect ended.verdict is :failed and ended.weak == ["door"]
+      } else {
+        expect ended.verdict is :passed
+      }
+    }
+  })
+}
