@@ -1,10 +1,13 @@
 // Here nothing runs a job until the test does, so it can act while a solve is unfinished.
 import random
+import ./building { MinDrop, Opening }
 import ./jobs { Board }
 import ./model { draw_request, handles, Model, without_message }
 import ./protocol { Cancel, Create, Edit, Refused, Target }
 import ./samples { suite }
+import ./solution { Solution }
 import ./study { study }
+import ./summary { Worst }
 
 with Jobs = Board()
 
@@ -153,4 +156,32 @@ test "any sequence of requests and news gets the replies of a plain model" (seed
   // Every solve that wasn't canceled comes to an end.
   for _ in 0..2_000 { session.advance(edit plain, edit begun, edit rng) }
   expect not plain.is_solving() and not session.is_solving()
+}
+
+type Airflow = of_solve(Solution?) | of_study(List<Worst>)
+
+// Carries out a request, with all of its job if it has one, and returns the pressures and flows.
+fn Session.airflow_after(edit self, id: CallId, request: Request) -> Airflow? {
+  _ = @respond(id, request) catch _ { return none }
+  job = begin(try Jobs.next_job())
+  match @hear(job.ticket, try job.news.last()) {
+    :result(solved) => :of_solve(solved.report.value.solution)
+    :study(studied) => :of_study(studied.worst)
+    else => none
+  }
+}
+
+test "min_drops that are set between any requests move no later pressure or flow" (seed: u32) {
+  var rng = random.new(seed), plain = Session(), strict = Session()
+  min_drops: List<MinDrop?> = [none, 2.5, 30.0]
+  for _ in 0..100 {
+    (id, request) = draw_request(edit rng)
+    expected = plain.airflow_after(id, request)
+    expect strict.airflow_after(id, request) == expected
+
+    scenario = handles[rng.below(handles.size)]
+    parts = strict.workspace.scenarios.get(scenario)?.building.parts else continue
+    door = Opening { ..parts.openings[0], min_drop: min_drops[rng.below(3)] }
+    _ = strict.respond(id, :change(Edit { id, scenario, changes: [:put_opening(door)] }))
+  }
 }
