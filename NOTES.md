@@ -1,7 +1,11 @@
 # Notes
 
 ## Open questions about the spec
-None.
+- Should a solve's solution be kept if a `min_drop` is set before its result has come? For now it
+  isn't, as with any change, so the next solve may end elsewhere within the tolerance. The ticket asks
+  for rule 11 only once the result has come.
+- Should a change that alters nothing, such as an empty one, leave a fork starting from its own
+  solution too? For now it doesn't, unless it puts an opening.
 
 ## Rules that must always hold
 1. A scenario that hasn't converged is never reported as passing.
@@ -22,8 +26,9 @@ None.
 ## Other rules
 - A solve starts from the scenario's own solution if that's of its current revision, or else from
   that of its nearest ancestor that has one, or else from its own older one, or else from 0 Pa.
-- A change that only sets a `min_drop` makes a new revision like any other. So a fork's next solve may
-  start from its ancestor's solution and not its own, and end elsewhere within the tolerance.
+- A change that only sets, alters or removes a `min_drop` gets a new revision, and a solution of the
+  revision before counts as that one's too. That's any change that puts an opening, and leaves the
+  building as it was but for `min_drop`s.
 - Where a fine tolerance needs it, rates come from more places than the pressures are sent with.
   Solving that scenario again may then take a step, and move them within the tolerance.
 - A released scenario's parent becomes the parent of its forks, and its handle can be used again.

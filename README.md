@@ -98,7 +98,9 @@ reversed and weak.
 
 A result is for the `revision` that it names, which is the one at the time of the request.
 `started_from` names the scenario whose pressures it began with. So that a fork can start from its
-parent's, wait for the parent's result before you ask to solve the fork.
+parent's, wait for the parent's result before you ask to solve the fork. Once a scenario's result has
+come, a `change` that only sets, alters or removes a `min_drop` doesn't move the pressures or flows of
+its next solve or study.
 
 ## Studies
 A study's first case is the scenario unchanged, named `as is`. By default there follows `stop NAME`
@@ -174,8 +176,8 @@ About a result:
   server's flow law gives at 99.9% of its `min_drop`. Nor does a study's case. It has `weak` exactly
   when it passed or failed.
 - Setting a `min_drop` should change no pressure and no flow. What's proved is that the opening passes
-  the same air at the same drop. The rest is only tested, for solves that start from the same
-  pressures. A fork may start from others once it's changed, and then they do move (see REVIEWS.md).
+  the same air at the same drop. The rest is only tested, on drawn buildings and drawn sequences of
+  requests.
 
 About a study:
 - It's `passed` exactly when all of its cases passed, and so converged, and `failed` exactly when one

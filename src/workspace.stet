@@ -1,6 +1,6 @@
 // The scenarios of one connection, by their handles.
 import ./building { Building, Description, Name }
-import ./changes { applied, Change }
+import ./changes { applied, Change, sets_only_min_drops }
 import ./refusal { Refusal }
 import ./solution { Room }
 
@@ -11,6 +11,7 @@ const max_parts = 2_000_000  // Rooms, openings and fans, in all the scenarios t
 pub data Scenario { building: Building, revision: Int, parent: Name?, solved: LastSolution? }
 
 // The pressures that a solve converged on. They're only ever used as a place to start the next.
+// `revision` is the one that was solved, or a later one that has only set min_drops since.
 pub data LastSolution { revision: Int, rooms: Frozen<List<Room>> }
 
 // Where a solve starts, and which scenario that came from.
@@ -94,7 +95,13 @@ pub spec fn is_changed(name: Name, changes: [Change], before: Workspace, after: 
     and now.revision > before.last_revision
     and is_applied(changes, was.building, now.building)
     and now.parent == was.parent
-    and identical(now.solved, was.solved)
+    and if was.solved is some(solved)
+        and solved.revision == was.revision
+        and sets_only_min_drops(changes, was.building, now.building) {
+          identical(now.solved, some(LastSolution { ..solved, revision: now.revision }))
+        } else {
+          identical(now.solved, was.solved)
+        }
 }
 
 pub spec fn is_released(name: Name, before: Workspace, after: Workspace) -> Bool {
@@ -150,7 +157,16 @@ pub fn Workspace.change(edit self, name: Name, changes: [Change]) -> Int fails R
 
   scenario = @get(name)
   building = applied(scenario.building, changes)
-  @put_version(name, building, scenario.parent, scenario.solved)
+
+  // A min_drop moves no air, so a solution that was up to date still is.
+  var solved = copy scenario.solved
+  if edit solved is some(kept)
+      and kept.revision == scenario.revision
+      and sets_only_min_drops(changes, scenario.building, building) {
+    kept.revision = @next_revision()
+  }
+
+  @put_version(name, building, scenario.parent, solved)
 }
 
 // The scenario's forks stay, and its parent becomes theirs.
@@ -209,6 +225,8 @@ fn Workspace.check_is_unused(self, name: Name) {
   }
 }
 
+fn Workspace.next_revision(self) -> Int { @last_revision + 1 }
+
 fn Workspace.put_version(
   edit self,
   name: Name,
@@ -216,9 +234,9 @@ fn Workspace.put_version(
   parent: Name?,
   solved: LastSolution?,
 ) -> Int {
-  proved require if solved is some(kept) { kept.revision <= @last_revision }
+  proved require if solved is some(kept) { kept.revision <= @last_revision + 1 }
 
-  version = Scenario { building, revision: @last_revision + 1, parent, solved }
+  version = Scenario { building, revision: @next_revision(), parent, solved }
   @check_has_room(name, version)
   @last_revision += 1
   @scenarios[name] = version

@@ -1,4 +1,4 @@
-import ./building { Description }
+import ./building { Description, Opening }
 import ./samples { suite }
 
 // A base with two forks, one of which has a fork of its own.
@@ -58,6 +58,30 @@ test "after a change, a parent's solution comes before the scenario's own old on
 
   workspace.pretend_to_solve("base")
   expect workspace.source_for("outage") == "base"
+}
+
+test "a solution stays up to date only through a change that sets min_drops and nothing else" {
+  door = Opening { ..suite().openings[0], min_drop: 2.5 }
+  (set, wider) =
+    (Change.put_opening(door), Change.put_opening(Opening { ..door, coefficient: 21.0 }))
+  histories: List<(List<List<Change>>, Name)> = [
+    ([[set]], "outage"),
+    ([[set], [set]], "outage"),
+    ([[wider]], "base"),
+    ([[set, :start("exhaust")]], "base"),
+    ([[set, :add_room("store")]], "base"),
+    ([[set, :remove_opening("window")]], "base"),
+    ([[:put_opening(Opening { ..door, name: "hatch" })]], "base"),
+    ([[:start("exhaust")], [set]], "base"),
+    ([[]], "base"),
+  ]
+
+  for (history, source) in histories {
+    var workspace = family()
+    for name in ["base", "outage"] { workspace.pretend_to_solve(name) }
+    for changes in history { _ = workspace.change("outage", changes) }
+    expect workspace.source_for("outage") == source
+  }
 }
 
 test "releasing a scenario leaves its forks their solutions" {
