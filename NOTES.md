@@ -52,7 +52,8 @@
 - A line that isn't a JSON object with an integer `id`, even a blank one, closes the connection.
 - A connection may be silent for a minute. Unless it's partway through a line, that's eight hours if
   it holds a scenario, and it isn't dropped while a solve or a study is unfinished. Silence counts
-  from its last input, so it may be dropped as soon as that has had its last reply.
+  from its last input, or from the last reply of its latest solve or study if that's later. Partway
+  through a line, only its input counts.
 - A last line that has no line ending is dropped, with no reply.
 - A client that closes its sending side still gets the results of its unfinished solves. A shutdown
   doesn't wait for solves to finish.

@@ -155,6 +155,10 @@ free for work is shared too. On a nearly full server, many large requests or sol
 a connection reset, even one that asked for little, and its scenarios are then lost. Unfinished
 studies use it as well: each holds its list of cases, and eight of the largest building take 200 MB.
 
+A client is dropped as `idle` after a minute of silence, or eight hours if it holds a scenario, but not
+while a solve or a study is unfinished. Silence counts from its last input, or from the last reply of
+its latest solve or study, whichever is later. A pause partway through a line always has just a minute.
+
 Once the network's buffers are full, replies may go unread for a minute. Then the client is dropped,
 even if it was only paused, and loses its scenarios and its unfinished work. One that sends over
 32 MiB before it reads can hang until that happens.

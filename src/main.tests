@@ -303,8 +303,10 @@ test "a silent client is dropped after a minute, or after eight hours if it has 
 }
 
 test "a shutdown doesn't wait for an idle client" {
+  has_solved = each(false, true)
   with_server(() => {
     _ = call("ann", [create(1, "base")])
+    if has_solved { _ = call("ann", [solve(2, "base")]) }
     since = checkpoint()
     send_sigterm()
     expect since.exit_codes() == [0]

@@ -42,6 +42,7 @@ pub fn Session.new() -> Session { Session {} }
 
 pub fn Session.has_scenarios(self) -> Bool { not @workspace.scenarios.is_empty() }
 pub fn Session.is_solving(self) -> Bool { not @unfinished.is_empty() }
+pub fn Session.has_finished_solving(self) -> Bool { @last_ticket > 0 and not @is_solving() }
 
 // Returns the replies that can be sent at once.
 pub fn Session.respond(edit self, id: CallId, take request: Request) -> List<Reply> fails Refusal {

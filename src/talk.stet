@@ -40,6 +40,7 @@ fn converse(edit connection: listener.Connection) {
     send_next_news(edit connection, edit session)
     connection.idle_timeout = idle_timeout_for(session)
     connection.mark_idle()  // A shutdown doesn't wait for a connection that is between replies.
+    if session.has_finished_solving() { wait_for_input(edit connection) }
     input = connection.read_line_or(
       max_line_size,
       Jobs.notify(),
@@ -57,7 +58,16 @@ fn converse(edit connection: listener.Connection) {
   }
 }
 
-// Silence counts from the client's last request, and a study of the largest building can take days.
+// A read counts silence from the client's last input, which may be long before a job's last reply.
+// This counts it from now. It isn't for a new client, which a full listener couldn't then evict.
+fn wait_for_input(edit connection: listener.Connection) {
+  timeout = connection.idle_timeout
+  if connection.wait_for_input_or(Jobs.notify(), timeout, () => false) is :timed_out {
+    fail listener.EndReason.idle
+  }
+}
+
+// A study of the largest building can take days.
 fn idle_timeout_for(session: Session) -> Duration {
   if session.is_solving() { return forever }
   if session.has_scenarios() { idle_timeout_with_scenarios } else { options.idle_timeout }
