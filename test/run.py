@@ -421,25 +421,26 @@ def run(cases, **settings):
         server.wait()
 
 
-run([
-    the_largest_building_and_its_forks,
-    the_largest_building_at_the_finest_tolerance,
-    the_largest_building_with_a_min_drop_on_every_opening,
-    many_clients_at_once,
-    the_most_changes_and_scenarios,
-    a_long_solve_holds_nothing_up_and_can_be_canceled,
-    eight_solves_run_at_once_and_a_ninth_waits,
-    a_client_that_has_stopped_sending_gets_its_result,
-    a_client_that_sends_much_before_it_reads,
-    a_study_of_300_laboratories,
-    a_long_study_holds_nothing_up_and_can_be_canceled,
-    a_study_of_the_largest_building,
-    checking_the_most_cases_holds_nobody_up,
-    the_longest_line,
-    a_shutdown_during_a_solve,
-])
-run([a_server_short_of_memory_refuses_to_grow_and_keeps_what_it_has], STET_MEMORY="256M")
-run([the_largest_building_is_refused_when_memory_is_short], STET_MEMORY="256M")
-run([however_memory_is_filled_there_is_room_to_serve_the_largest_scenario], STET_MEMORY="256M")
-run([the_most_cases_with_the_most_changes], STET_MEMORY="256M")
-run([studies_of_the_largest_building_carry_on_when_memory_fills], STET_MEMORY="256M")
+if __name__ == "__main__":
+    run([
+        the_largest_building_and_its_forks,
+        the_largest_building_at_the_finest_tolerance,
+        the_largest_building_with_a_min_drop_on_every_opening,
+        many_clients_at_once,
+        the_most_changes_and_scenarios,
+        a_long_solve_holds_nothing_up_and_can_be_canceled,
+        eight_solves_run_at_once_and_a_ninth_waits,
+        a_client_that_has_stopped_sending_gets_its_result,
+        a_client_that_sends_much_before_it_reads,
+        a_study_of_300_laboratories,
+        a_long_study_holds_nothing_up_and_can_be_canceled,
+        a_study_of_the_largest_building,
+        checking_the_most_cases_holds_nobody_up,
+        the_longest_line,
+        a_shutdown_during_a_solve,
+    ])
+    run([a_server_short_of_memory_refuses_to_grow_and_keeps_what_it_has], STET_MEMORY="256M")
+    run([the_largest_building_is_refused_when_memory_is_short], STET_MEMORY="256M")
+    run([however_memory_is_filled_there_is_room_to_serve_the_largest_scenario], STET_MEMORY="256M")
+    run([the_most_cases_with_the_most_changes], STET_MEMORY="256M")
+    run([studies_of_the_largest_building_carry_on_when_memory_fills], STET_MEMORY="256M")
