@@ -4,11 +4,12 @@
 Each one has to run or be refused with `full`, and the connection has to last.
 """
 import json
+import random
 import sys
 import time
 
 sys.dont_write_bytecode = True
-from run import Client, corridor, link, run
+from run import MAX_LINKS, MAX_ROOMS, Client, corridor, fill, link, run, tower
 
 
 def client_with(building):
@@ -59,5 +60,50 @@ def studies_of_4000_laboratories(pause=0.1):
         cancel_and_carry_on(client, calls)
 
 
+def heaviest():
+    """As much memory as a case can take: evenly tangled rooms, long names, and every door weak."""
+    rng = random.Random(2)
+    rooms = [f"room-{i}-".ljust(64, "x") for i in range(MAX_ROOMS)]
+    ends = [("outside", rooms[0])]
+    for _ in range(MAX_LINKS // MAX_ROOMS):
+        path = rng.sample(rooms, MAX_ROOMS)
+        ends += zip(path, path[1:])
+    doors = [link(f"door-{i}-".ljust(64, "x"), a, b, coefficient=rng.randint(1, 100),
+                  open_coefficient=1_000, required="forward", min_drop=1_000)
+             for i, (a, b) in enumerate(ends)]
+    return {"rooms": rooms, "openings": doors, "fans": [link("f", "outside", rooms[-1], flow=500)]}
+
+
+def overload(building, count, changes, is_nearly_full, seconds):
+    """Queues studies at once, and then keeps adding the longest while they run."""
+    client = client_with(building)
+    if is_nearly_full:
+        made = fill(client, "create", building=tower(10))
+        for i in range(made - 3, made):
+            client.call("release", scenario=f"{i}")
+
+    stop = {"stop": building["fans"][0]["name"]}
+    calls = queue(client, listed([stop] * changes) if changes else "null", count)
+    longest = listed([stop]).replace("}]}", "}" + " " * 16_600 + "]}")
+    end = time.monotonic() + seconds
+    while time.monotonic() < end:
+        client.call("describe", scenario="large")
+        if sum(call not in client.endings for call in calls) <= 96:
+            calls += queue(client, longest, 4)
+    cancel_and_carry_on(client, calls)
+
+
+def the_heaviest_studies_on_a_nearly_full_server():
+    overload(heaviest(), count=20, changes=0, is_nearly_full=True, seconds=10)
+
+
+def studies_with_the_most_changes_and_no_pause():
+    building = corridor(300)
+    building["fans"][0]["name"] = "f"
+    overload(building, count=40, changes=1_000, is_nearly_full=False, seconds=2)
+
+
 if __name__ == "__main__":
     run([studies_of_4000_laboratories], STET_MEMORY="256M")
+    run([the_heaviest_studies_on_a_nearly_full_server], STET_MEMORY="256M")
+    run([studies_with_the_most_changes_and_no_pause], STET_MEMORY="1G")
