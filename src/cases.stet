@@ -8,8 +8,9 @@ const max_listed = 1_000
 const unchanged_name = "as is"
 
 // A case that a client gave. Its changes are only read as they're made, so that a malformed one is
-// blamed on its case. A million of them also take far less memory as text.
-pub data ListedCase is Json { name: Name, changes: RawJson }
+// blamed on its case. A million of them also take far less memory as text. It's frozen so that a
+// study holds just one copy, and so that the check for a full server counts it.
+pub data ListedCase is Json { name: Name, changes: Frozen<RawJson> }
 
 // What follows the unchanged building.
 pub type Cases = defaults | listed(List<ListedCase>)

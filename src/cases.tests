@@ -46,7 +46,8 @@ test "changes that a fork would refuse are refused with its code, and the case's
     ("null", "invalid"),
     (json.encode(List.filled(1_001, Change.open("door"))), "too_large"),
   ] {
-    case = Case.listed(ListedCase { name: "typo", changes: json.decode<RawJson>(changes) })
+    case =
+      Case.listed(ListedCase { name: "typo", changes: Frozen.of(json.decode<RawJson>(changes)) })
     expect case.applied_to(Building(suite())) fails refusal
       and refusal.code_and_message().0 == code
       and refusal.code_and_message().1.starts_with("in the case typo, ")

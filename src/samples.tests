@@ -86,5 +86,5 @@ pub fn with_min_drops(edit rng: random.Rng, take parts: Description) -> Descript
 }
 
 pub fn case_of(name: Name, changes: List<Change>) -> ListedCase {
-  ListedCase { name, changes: json.encode_raw(changes) }
+  ListedCase { name, changes: Frozen.of(json.encode_raw(changes)) }
 }

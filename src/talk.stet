@@ -4,13 +4,11 @@ import tasks
 import server/listener
 import ./jobs { Board, Jobs }
 import ./protocol { Goodbye, Reply }
-import ./session { max_unfinished, Session }
+import ./session { Session }
 
 const max_line_size = 16 << 20  // The largest building takes about half of this.
 const max_read_ahead = 2 * max_line_size
-
-// Besides the connection's scenarios and work, each unfinished study can hold a line of cases.
-const max_memory = (1 << 30) + max_unfinished * max_line_size
+const max_memory = 1 << 30  // Buildings and lists of cases are frozen, so they don't count.
 
 // Scenarios end with their connection, so one that holds any may be silent for a working day.
 const idle_timeout_with_scenarios = 8h
