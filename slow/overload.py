@@ -16,7 +16,7 @@ buildings = {"corridor": corridor(300), "tower": tower(MAX_ROOMS // 50), "heavie
 
 run([lambda: studies_of_4000_laboratories(pause=2)], STET_MEMORY="256M")
 for memory, kind, changes, is_nearly_full in itertools.product(
-        ["256M", "512M", "1G"], buildings, [0, 100], [False, True]):
+        ["256M", "512M", "768M"], buildings, [0, 100], [False, True]):
     print(f"{memory}, {kind}, {changes=}, {is_nearly_full=}", flush=True)
     seconds = 30 if kind == "heaviest" and not changes else 8  # Long enough for a case to end.
     run([lambda: overload(buildings[kind], 20, changes, is_nearly_full, seconds)],

@@ -7,6 +7,7 @@ import json
 import random
 import sys
 import time
+from concurrent.futures import ThreadPoolExecutor
 
 sys.dont_write_bytecode = True
 from run import MAX_LINKS, MAX_ROOMS, Client, corridor, fill, link, run, tower
@@ -25,17 +26,22 @@ def listed(changes):
     return json.dumps(cases, separators=(",", ":"))
 
 
-def queue(client, cases, count, pause=None):
-    """Sends studies and returns their ids. With no pause, it reads nothing between them."""
-    calls = []
-    for _ in range(count):
-        client.last_id += 1
-        calls.append(client.last_id)
-        line = f'{{"id":{calls[-1]},"op":"study","scenario":"large","cases":{cases}}}\n'
-        client.socket.sendall(line.encode())
-        if pause is not None:
-            client.call("describe", scenario="small")
-            time.sleep(pause)
+def queue(client, cases, count):
+    """Sends studies and then a describe, reads up to its reply, and returns the studies' ids."""
+    *calls, last = range(client.last_id + 1, client.last_id + count + 2)
+
+    def send():
+        for call in calls:
+            line = f'{{"id":{call},"op":"study","scenario":"large","cases":{cases}}}\n'
+            client.socket.sendall(line.encode())
+        client.last_id = calls[-1]
+        client.send("describe", scenario="small")
+
+    with ThreadPoolExecutor(1) as pool:
+        sending = pool.submit(send)
+        if count == 1:  # Only a client that sends over 32 MiB has to read as it does.
+            sending.result()
+        assert client.ending(last)["type"] == "scenario"
     return calls
 
 
@@ -55,7 +61,10 @@ def studies_of_4000_laboratories(pause=0.1):
             for i in range(100, 300)]
     client = client_with(building)
     for count, changes in (10, puts), (30, puts[:50]):
-        calls = queue(client, listed(changes), count, pause)
+        cases, calls = listed(changes), []
+        for _ in range(count):
+            calls += queue(client, cases, 1)
+            time.sleep(pause)
         assert calls[0] not in client.endings
         cancel_and_carry_on(client, calls)
 
@@ -77,10 +86,9 @@ def heaviest():
 def overload(building, count, changes, is_nearly_full, seconds):
     """Queues studies at once, and then keeps adding the longest while they run."""
     client = client_with(building)
-    if is_nearly_full:
-        made = fill(client, "create", building=tower(10))
-        for i in range(made - 3, made):
-            client.call("release", scenario=f"{i}")
+    fillers = range(fill(client, "create", building=tower(10)) if is_nearly_full else 0)
+    for i in fillers[:3]:
+        client.call("release", scenario=f"{i}")
 
     stop = {"stop": building["fans"][0]["name"]}
     calls = queue(client, listed([stop] * changes) if changes else "null", count)
@@ -88,8 +96,12 @@ def overload(building, count, changes, is_nearly_full, seconds):
     end = time.monotonic() + seconds
     while time.monotonic() < end:
         client.call("describe", scenario="large")
-        if sum(call not in client.endings for call in calls) <= 96:
+        if sum(call not in client.endings for call in calls) <= 95:
             calls += queue(client, longest, 4)
+            time.sleep(1)  # The cases' replies fill the network's buffers.
+            calls += queue(client, longest, 1)
+    for i in fillers[3:]:
+        client.call("release", scenario=f"{i}")
     cancel_and_carry_on(client, calls)
 
 
