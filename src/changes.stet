@@ -4,7 +4,7 @@ import ./building { Building, Description, Fan, Name, Opening }
 import ./refusal { Refusal }
 
 // Each change searches the building, so this limits how long one request can take.
-const max_changes = 1_000
+pub const max_changes = 1_000
 
 pub type Change =
   | open(Name)

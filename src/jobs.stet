@@ -2,6 +2,7 @@
 // post their news to it, so only the connection's task touches the scenarios or the socket.
 import tasks
 import ./cases { Cases }
+import ./memory
 import ./refusal { Refusal }
 import ./solve { answers, Outcome, Problem, solve }
 import ./study { CaseReport, study }
@@ -34,6 +35,7 @@ pub shared port Jobs = Board {
   next_news,
   has_news,
   has_news_of,
+  memory_set_aside,
   notify,
 }
 
@@ -41,18 +43,19 @@ pub shared port Jobs = Board {
 pub type Board {
   changed: tasks.Notify,
   wanted: Set<Ticket> = Set(),  // The jobs that have neither ended nor been canceled.
-  waiting: Deque<Job> = Deque(),
+  waiting: List<Job> = [],
   news: Deque<(Ticket, News)> = Deque(),
+  set_aside: Map<Ticket, Int> = Map(),  // The bytes of memory for each study that's running.
 }
 
 pub fn Board.new() -> Board { Board { changed: tasks.Notify.new() } }
 
 pub fn Board.submit(edit self, take job: Job) {
-  claim identical(@waiting.items(), (old @waiting).items() + [old job])
+  claim identical(@waiting, old @waiting + [old job])
   claim identical(@news, old @news) and @is_wanted((old job).ticket)
 
   @wanted.add(job.ticket)
-  @waiting.push_back(job)
+  @waiting.push(job)
   @changed.wake_all()
 }
 
@@ -62,10 +65,11 @@ pub fn Board.cancel(edit self, ticket: Ticket) {
     @is_wanted(other) == (other != ticket and (old self).is_wanted(other))
   }
 
-  claim identical(@waiting.items(), (old @waiting).items().filter(job => job.ticket != ticket))
+  claim identical(@waiting, (old @waiting).filter(job => job.ticket != ticket))
   claim identical(@news.items(), (old @news).items().filter(item => item.0 != ticket))
 
   @wanted.swap_remove(ticket)
+  @set_aside.swap_remove(ticket)
   @waiting.retain(job => job.ticket != ticket)
   @news.retain(item => item.0 != ticket)
   @changed.wake_all()
@@ -82,17 +86,41 @@ pub fn Board.post(edit self, ticket: Ticket, take news: News) {
   claim if old news is not :progress(_, _) | :case(_) { not @is_wanted(ticket) }
 
   if not @is_wanted(ticket) { return }
-  if news.is_ending() { @wanted.swap_remove(ticket) }
+  if news.is_ending() {
+    @wanted.swap_remove(ticket)
+    @set_aside.swap_remove(ticket)
+  }
+
   @news.push_back((ticket, news))
   @changed.wake_all()
 }
 
 // No job starts while there's news to send, so results don't pile up for a client that isn't
 // reading. Cases don't count, since a study has only one here at a time, and may always have one.
-pub fn Board.next_job(edit self) -> Job? {
-  claim if result is some(job) { identical((old @waiting).items(), [job] + @waiting.items()) }
+pub fn Board.next_job(edit self, room: Int) -> Job? {
+  // It's the first job that there's room for, and the others stay in line.
+  claim if result is some(job) {
+    line = old @waiting
+    line.find_where(each => (old self).can_start(each, room)) is some(at)
+      and identical(job, line[at])
+      and identical(@waiting, line[..at] + line[at + 1..])
+  }
 
-  if @news.any(item => item.1 is not :case(_)) { none } else { @waiting.pop_front() }
+  if @news.any(item => item.1 is not :case(_)) { return none }
+  job = @waiting.remove(try @waiting.find_where(each => @can_start(each, room)))
+  if job.cases is not none {
+    @set_aside[job.ticket] = memory.for_study(job.problem.building)
+  }
+
+  job
+}
+
+// There's always memory for one study. Another has to leave as much again, so that its start
+// doesn't get the next request refused.
+fn Board.can_start(self, job: Job, room: Int) -> Bool {
+  job.cases is none
+    or @set_aside.is_empty()
+    or @memory_set_aside() + 2 * memory.for_study(job.problem.building) <= room
 }
 
 pub fn Board.next_news(edit self) -> (Ticket, News)? {
@@ -106,13 +134,14 @@ pub fn Board.next_news(edit self) -> (Ticket, News)? {
 pub fn Board.is_wanted(self, ticket: Ticket) -> Bool { @wanted.has(ticket) }
 pub fn Board.has_news(self) -> Bool { not @news.is_empty() }
 pub fn Board.has_news_of(self, ticket: Ticket) -> Bool { @news.any(item => item.0 == ticket) }
+pub fn Board.memory_set_aside(self) -> Int { @set_aside.values().sum() }
 pub fn Board.notify(self) -> tasks.Notify { @changed }
 
 // Works on the jobs that are submitted, until it's canceled.
 pub fn work() {
   tasks.workers(
     max_tasks: max_running,
-    () => Jobs.notify().wait_for_item(() => Jobs.next_job()),
+    () => Jobs.notify().wait_for_item(() => Jobs.next_job(memory.room_for_studies())),
     job => tasks.isolated(() => run(job)) catch stop {
       Jobs.post(job.ticket, :stopped("{stop.reason}"))
     },

@@ -62,3 +62,31 @@ test "a solve doesn't wait for studies to end, though their reader is slow" {
     work,
   )
 }
+
+fn started(room: Int) -> List<Ticket> {
+  var tickets = List<Ticket>()
+  while Jobs.next_job(room) is some(job) { tickets.push(job.ticket) }
+  tickets
+}
+
+test "without memory for more, studies run one at a time, and a solve doesn't wait for them" {
+  for ticket in 1..=3 { submit(Ticket(ticket), :defaults) }
+  submit(4, none)
+  expect started(room: 0) == [1, 4]
+
+  Jobs.cancel(1)
+  expect started(room: 0) == [2]
+
+  Jobs.post(2, :studied(Summary()))
+  _ = Jobs.next_news()
+  expect Jobs.memory_set_aside() == 0
+  expect started(room: 0) == [3]
+}
+
+test "a study starts beside others only if that leaves as much room again" {
+  each_study = memory.for_study(Building(suite()))
+  for ticket in 1..=3 { submit(Ticket(ticket), :defaults) }
+  expect started(3 * each_study - 1) == [1]
+  expect started(3 * each_study) == [2]
+  expect Jobs.memory_set_aside() == 2 * each_study
+}

@@ -1,9 +1,9 @@
 // Carries out one connection's requests, and turns its solves' news into replies. Nothing waits.
 import format { Flat }
-import server/config
 import ./building { Building, Name }
 import ./cases { Cases }
 import ./jobs { Job, Jobs, News, Ticket }
+import ./memory
 import ./protocol {
   CallId, CaseEnded, Create, Described, Done, Edit, Fork, Progress, Reply, Request, Solve, Solved,
   Studied, Study,
@@ -14,10 +14,6 @@ import ./solve { Outcome, Problem }
 import ./workspace { LastSolution, Scenario, Workspace }
 
 pub const max_unfinished = 100
-
-// A connection that runs out of memory is reset and loses its scenarios, so they have to leave this
-// much free. Reading and sending the largest building takes about 50 MB, and eight solves as much.
-const working_memory = 128 << 20
 
 // A solve is of its scenario as that was when it was asked for. A study counts as a solve here.
 data Unfinished { id: CallId, scenario: Name, revision: Int, started_from: Name? }
@@ -81,11 +77,11 @@ pub fn Session.respond(edit self, id: CallId, take request: Request) -> List<Rep
   }
 
   claim if succeeds and old request is :cancel(_) { Jobs.cancel called }
-  claim never uses Jobs except [Jobs.submit, Jobs.cancel]
+  claim never uses Jobs except [Jobs.submit, Jobs.cancel, Jobs.memory_set_aside]
 
   if @ticket_of(id) is not none { fail Refusal.exists("an unfinished solve has the id {id}") }
   if request is :create(_) | :fork(_) | :change(_) | :solve(_) | :study(_)
-      and not config.has_memory_for_growth(working_memory) {
+      and not memory.can_grow(Jobs.memory_set_aside()) {
     fail Refusal.full("the server is short of memory")
   }
 
