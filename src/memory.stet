@@ -4,8 +4,11 @@ import runtime
 import server/config
 import ./building { Building }
 import ./changes { max_changes }
+import ./refusal { Refusal }
 
-// Reading the longest line or sending the largest building takes about 50 MB. So does any one
+pub const shortage: Refusal = :full("the server is short of memory")
+
+// Reading the longest line or sending the largest building takes 50 to 60 MB. So does any one
 // study, or eight solves of the largest building if it's laid out in floors.
 const for_messages = 64 << 20
 const least_for_jobs = 64 << 20
@@ -20,9 +23,9 @@ pub fn for_study(building: Building) -> Int {
     * for_each_part_of_a_study
 }
 
-// Returns false if keeping any more wouldn't leave room, given what's set aside for studies.
-pub fn can_grow(for_studies: Int) -> Bool {
-  config.has_memory_for_growth(for_messages + max(for_studies, least_for_jobs))
+// Returns false if keeping `bytes` more wouldn't leave room, given what's set aside for studies.
+pub fn can_grow(for_studies: Int, bytes: Int = 0) -> Bool {
+  config.has_memory_for_growth(bytes + for_messages + max(for_studies, least_for_jobs))
 }
 
 // The most that could be set aside for studies before `can_grow` was false.

@@ -103,6 +103,13 @@ data AnyRequest is Json { id: CallId }
 // Returns none if the line isn't a request at all, so that there's no id to reply to.
 pub fn id_of(line: [u8]) -> CallId? { json.try_decode<AnyRequest>(try line.utf8())?.id }
 
+data AnyOperation is Json { op: Text }
+
+// This takes no memory for the line's other fields.
+pub fn is_study(line: [u8]) -> Bool {
+  line.utf8() is some(text) and json.try_decode<AnyOperation>(text)?.op == "study"
+}
+
 // Unknown fields are refused, since a misspelled `required` would let a bad door pass.
 pub fn parse(line: [u8]) -> Request fails Refusal {
   json.decode_strict<Request>(line, accepts_non_finite: false) catch e {

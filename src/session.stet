@@ -13,7 +13,7 @@ import ./solution { Room }
 import ./solve { Outcome, Problem }
 import ./workspace { LastSolution, Scenario, Workspace }
 
-pub const max_unfinished = 100
+const max_unfinished = 100
 
 // A solve is of its scenario as that was when it was asked for. A study counts as a solve here.
 data Unfinished { id: CallId, scenario: Name, revision: Int, started_from: Name? }
@@ -82,7 +82,7 @@ pub fn Session.respond(edit self, id: CallId, take request: Request) -> List<Rep
   if @ticket_of(id) is not none { fail Refusal.exists("an unfinished solve has the id {id}") }
   if request is :create(_) | :fork(_) | :change(_) | :solve(_) | :study(_)
       and not memory.can_grow(Jobs.memory_set_aside()) {
-    fail Refusal.full("the server is short of memory")
+    fail memory.shortage
   }
 
   match take request {

@@ -93,11 +93,12 @@ def overload(building, count, changes, is_nearly_full, seconds):
     stop = {"stop": building["fans"][0]["name"]}
     calls = queue(client, listed([stop] * changes) if changes else "null", count)
     longest = listed([stop]).replace("}]}", "}" + " " * 16_600 + "]}")
+    longest_case = '[{"name":"only","changes":[' + " " * 16_700_000 + "]}]"
     end = time.monotonic() + seconds
     while time.monotonic() < end:
         client.call("describe", scenario="large")
-        if sum(call not in client.endings for call in calls) <= 95:
-            calls += queue(client, longest, 4)
+        if sum(call not in client.endings for call in calls) <= 91:
+            calls += queue(client, longest, 4) + queue(client, longest_case, 4)
             time.sleep(1)  # The cases' replies fill the network's buffers.
             calls += queue(client, longest, 1)
     for i in fillers[3:]:
