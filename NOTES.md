@@ -22,6 +22,8 @@
 10. A scenario never passes while a shut door or a leak really holds less than 99.9% of its
     `min_drop`, whatever the tolerance and wherever the solve starts.
 11. Setting a `min_drop` changes no pressure and no flow.
+12. A client that's alone on the server never loses its connection by queuing studies that are within
+    the limits.
 
 ## Other rules
 - A solve starts from the scenario's own solution if that's of its current revision, or else from
@@ -61,6 +63,8 @@
 - The limit of 1,000 cases is on those that a request lists. It doesn't count `as is` or the defaults.
 - A study's list of cases is checked at once, but their changes only when its turn comes to run. So
   that refusal may follow the replies to later requests, and until then the study is unfinished.
+- A study that's waiting for memory lets later solves, and later studies that fit, go ahead of it.
+- A study of over 1 MiB that there's no memory to keep gets `full`, whatever else is wrong with it.
 - A line that repeats a JSON field, even within a case, is `invalid` as a whole, with no case named.
 - An opening takes its place in `worst` from the first case that passed or failed in which it has a
   required direction. A case in which it has none doesn't count for it.

@@ -45,6 +45,9 @@ Any request may end with an `error`, which has a `message` and a `code`: `invali
 connection it sends a `goodbye` if it can, whose `reason` is `not_a_request`, `too_long`, `idle`,
 `full` or `shutting_down`.
 
+A stray line, even a blank one, closes the connection and loses its scenarios. That's any line that
+isn't a JSON object with an integer `id`.
+
 ## Buildings
 Flows are in L/s and pressures in Pa. A `building` has `rooms`, a list of names, and lists of
 `openings` and `fans`. Each of those has a `name`, and leads `from` one room `to` another. Either end
@@ -109,6 +112,9 @@ replaces those with a list, in which each case changes the scenario afresh, as a
 
     {"id":5,"op":"study","scenario":"base","cases":[{"name":"outage","changes":[{"stop":"exhaust"}]}]}
 
+A default study doesn't shut an open door, so it doesn't judge that door's `min_drop`. To judge it, list
+a case that closes the door.
+
 An empty list, a repeated name or the name `as is` is `invalid`. If a fork would refuse a case's
 changes, the study's only reply is that error, whose message names the first such case.
 
@@ -127,7 +133,8 @@ verdict stops the rest. The last reply has the type `study`, the `scenario`, its
 
 `rate` and `drop` are measured in the direction that the case requires, so negative always means the
 wrong way. An exact tie goes to the earlier case. The least rate needn't come with the least drop, so
-look for weak openings in the `case` replies.
+look for weak openings in the `case` replies. A sealed case adds nothing to `worst`, and nor does one
+that didn't converge, so an `incomplete` study may hide a reversed door.
 
 A study counts as one unfinished solve, and is of the scenario at the time of the request. It makes no
 scenario, uses no revision and keeps no solution. It solves one case at a time, and waits for a client
@@ -136,7 +143,7 @@ that's slow to read.
 ## Limits
 A building has up to 5,000 rooms, and 20,000 openings and fans. A name has 64 bytes, a line 16 MiB,
 and a request 1,000 changes. A connection holds 10,000 scenarios, with 2,000,000 rooms, openings and
-fans between them, and 100 unfinished solves, of which eight run at once. The largest building solves
+fans between them, and 100 unfinished solves, of which up to eight run at once. The largest building solves
 in under a second if it's laid out in floors, and in about ten if its rooms are joined at random.
 
 A study lists up to 1,000 cases, each with up to 1,000 changes. The default cases aren't limited. A
@@ -148,12 +155,25 @@ A rate has 11 places. A building that needs one of over 92,000,000 L/s ends as `
 
 The server may use all of its machine's or container's memory, or what `STET_MEMORY` gives it, as in
 `STET_MEMORY=2G`. It needs at least 256 MB, and a connection at the limits above can hold 500 MB or
-more. It answers `full` once scenarios come within 128 MB of 70% of its memory.
+more. It answers `full` once scenarios and unfinished studies' lists of cases come within 128 MB of 70%
+of its memory.
+
+Each running study has memory set aside for it, up to about 64 MB for the largest building. Where a
+connection's studies have over 64 MB between them, it gets `full` that much sooner. One study can
+always run, and others wait their turn until there's room. So a client that's alone on the server can
+queue any studies within these limits, and each one either runs or is refused with `full`.
 
 Clients have no shares of that memory, so one can get the others refused with `full`. What's kept
-free for work is shared too. On a nearly full server, many large requests or solves at once can get
-a connection reset, even one that asked for little, and its scenarios are then lost. Unfinished
-studies use it as well: each holds its list of cases, and eight of the largest building take 200 MB.
+free for work is shared too. On a small or nearly full server, many large requests or solves at once,
+or several clients' large studies, can get a connection reset, even one that asked for little, and its
+scenarios are then lost.
+
+Nor do clients have shares of the processor, so many heavy studies slow the others. On four cores, 48
+of the heaviest held up another client's small solve for 13 seconds.
+
+The number of connections depends on the memory. There's one for each 32 MB, which is 8 with 256 MB, 16
+with 512 MB, 32 with 1 GB and 64 with 2 GB, up to three quarters of the limit on open files. The next
+client gets the `goodbye` `full`, even if the others are idle.
 
 A client is dropped as `idle` after a minute of silence, or eight hours if it holds a scenario, but not
 while a solve or a study is unfinished. Silence counts from its last input, or from the last reply of
@@ -239,13 +259,16 @@ About a request, from when it has been parsed until its reply has been made:
   starts, and that two clients at once never see each other's scenarios.
 - With a slow client: that a request doesn't wait behind a long line of results, and that a
   study waits for the client without holding up its solves.
+- On the built server, with 256 MB to 1 GB: that a lone client keeps its connection as it queues more
+  studies than fit. The memory that a study needs was measured, and isn't a proved bound.
 - By examples: which buildings are valid, the limits, the timeouts, a shutdown, a solve that panics
   and a shortage of memory.
 
 ## The code
 In src/, talk.stet handles a connection, protocol.stet has its messages, session.stet carries them
-out and jobs.stet runs its solves. workspace.stet holds the scenarios, which are made of
+out and jobs.stet runs its solves, as memory.stet allows. workspace.stet holds the scenarios, which are made of
 building.stet and changes.stet. solve.stet steps solver.stet, which uses law.stet and linear.stet,
 until solution.stet accepts an answer for report.stet to judge. study.stet solves each of cases.stet's
 cases, and summary.stet adds them up. model.tests and study_model.tests are the plain models, and
-test/run.py drives the built server at its limits.
+the scripts in test/ drive the built server at its limits. slow/overload.py is too slow for the gate,
+so run it after a change that affects memory.
