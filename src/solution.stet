@@ -120,7 +120,7 @@ pub fn Solution.pressures(self) -> Map<Name, F64> {
   pressures
 }
 
-pub spec fn pressure_in(solution: Solution, place: Name) -> F64? {
+spec fn pressure_in(solution: Solution, place: Name) -> F64? {
   if place == outside { return 0.0 }
   solution.rooms.last_where(room => room.name == place)?.pressure
 }
