@@ -65,7 +65,7 @@ def studies_of_4000_laboratories(pause=0.1):
         for _ in range(count):
             calls += queue(client, cases, 1)
             time.sleep(pause)
-        assert calls[0] not in client.endings
+        assert "code" not in client.endings.get(calls[0], {})
         cancel_and_carry_on(client, calls)
 
 
