@@ -965,3 +965,106 @@ test "setting, altering or removing a min_drop leaves a solved fork's pressures 
     }
   })
 }
+
+test "a min_drop is judged at the flow that a fan's curve gives" {
+  min_drop: MinDrop = each(16.0, 16.1)
+  var parts = lab_holding(min_drop)
+  parts.fans[1] = Fan { ..parts.fans[1], flow: 175.0, stall_pressure: 100.0 }
+  with_server(() => {
+    ended = report_after("ann", create_b(parts))
+    found = ended.solution else panic("it converged")
+    expect found.rooms.map(room => hundredths(room.pressure)) == [-4.0, -20.0]
+    expect found.flows.map(flow => hundredths(F64(flow.rate))) == [40.0, 40.0, 100.0, 140.0]
+    if min_drop == 16.0 {
+      expect ended.verdict is :passed
+    } else {
+      expect ended.verdict is :failed and ended.weak == ["door"]
+    }
+  })
+}
+
+test "a case that shuts an open door judges its min_drop" {
+  var parts = lab_holding(2.5)
+  parts.openings[1].is_open = true
+  parts.fans[1].flow = 110.0
+  with_server(() => {
+    replies = call("ann", [create_b(parts), study(2, "b", [case_of("shut", [:close("door")])])])
+    expect digest(replies)[..3]
+      == ["1/2 as is: passed", "2/2 shut: failed, door weak", "b at revision 1: failed"]
+  })
+}
+
+test "the case in which a door is weak needn't be its worst" {
+  parts = lab_holding(10.0)
+  worn_door = Opening { ..parts.openings[1], coefficient: 40.0 }
+  worn = case_of("worn", [:put_opening(worn_door), exhaust_at(160.0)])
+  with_server(() => {
+    expect digest(call("ann", [create_b(parts), study(2, "b", [worn])])) == [
+      "1/2 as is: passed",
+      "2/2 worn: failed, door weak",
+      "b at revision 1: failed",
+      "door in as is: 50 L/s, 25 Pa",
+    ]
+  })
+}
+
+test "a case that seals a duct adds nothing to a door's worst" {
+  var parts = one_lab()
+  parts.rooms.push("duct")
+  parts.fans[1].to = "duct"
+  parts.fans.push(Fan { name: "roof", from: "duct", to: "outside", flow: 150.0 })
+  with_server(() => {
+    expect digest(call("ann", [create_b(parts), study(2, "b")])) == [
+      "1/5 as is: passed",
+      "2/5 stop supply: passed",
+      "3/5 stop exhaust: sealed, duct",
+      "4/5 stop roof: sealed, duct",
+      "5/5 open door: passed",
+      "b at revision 1: incomplete",
+      "door in as is: 50 L/s, 25 Pa",
+    ]
+  })
+}
+
+test "a change that alters nothing keeps a solution current only if it puts an opening" {
+  same_door = Change.put_opening(one_lab().openings[1])
+  with_server(() => {
+    _ = call("ann", [create_b(one_lab()), fork(2, "f", "b", [exhaust_at(120.0)])])
+    for scenario in ["b", "f"] { _ = call("ann", [solve(3, scenario)]) }
+
+    after_put = result_of(5, call("ann", [change(4, "f", [same_door]), solve(5, "f")]))
+    expect after_put.revision == 3 and after_put.started_from == "f" and after_put.iterations == 0
+    after_empty = result_of(7, call("ann", [change(6, "f", []), solve(7, "f")]))
+    expect after_empty.revision == 4 and after_empty.started_from == "b"
+
+    for ended in [after_put.report.value, after_empty.report.value] {
+      expect ended.verdict is :passed
+      expect ended.solution is some(found)
+        and found.rooms.map(room => hundredths(room.pressure)) == [-2.0, -6.0]
+    }
+  })
+}
+
+test "a study on a long line is answered like any other, while there's memory" {
+  with_server(() => {
+    _ = call("ann", [create_b(one_lab())])
+    expect digest(replies_in(send("ann", json.encode(study(2, "b")).pad_end(2 << 20) + "\n")))
+      == study_of_b
+    expect replies_in(send("ann", json.encode(study(3, "missing")).pad_end(2 << 20) + "\n"))
+      is [:error(Refused { id: 3, code: "not_found", .. })]
+  })
+}
+
+test "a line may end in a carriage return too, and a last one with no ending is dropped" {
+  with_server(() => {
+    client = net.connect("127.0.0.1", 8090)
+    client.add(lines_of([create_b(one_lab())]))
+    client.add(lines_of([describe(2, "b"), solve(3, "b")]).replace("\n", "\r\n"))
+    client.add(json.encode(describe(4, "b")))
+    Net.shutdown(client)
+    expect read_to_end(client).filter(reply => reply is not :progress(_))
+        is [:ok(_), :scenario(described), :result(solved)]
+      and described.id == 2
+      and solved.report.value.verdict is :passed
+  })
+}
