@@ -1,5 +1,5 @@
-// A connection's solves and studies run in tasks of their own. They get their work from a board and
-// post their news to it, so only the connection's task touches the scenarios or the socket.
+// A job is a solve or a study. Each runs in a task of its own, which takes it from a board and
+// posts its news there, so only the connection's task touches the scenarios or the socket.
 import tasks
 import ./cases { Cases }
 import ./memory
@@ -12,8 +12,9 @@ const max_running = 8  // The others wait their turn.
 
 pub type Ticket = distinct Int
 
-// A job is a study if it has cases, and otherwise a solve.
-pub data Job { ticket: Ticket, problem: Problem, cases: Cases? = none }
+pub type JobKind = solve | study(Cases)
+
+pub data Job { ticket: Ticket, kind: JobKind, problem: Problem }
 
 // A solve posts its progress and a study its cases, and then either posts one ending.
 pub type News =
@@ -39,7 +40,7 @@ pub shared port Jobs = Board {
   notify,
 }
 
-// Both queues are bounded by the session's limit on unfinished solves.
+// Both queues are bounded by the session's limit on unfinished jobs.
 pub type Board {
   changed: tasks.Notify,
   wanted: Set<Ticket> = Set(),  // The jobs that have neither ended nor been canceled.
@@ -108,7 +109,7 @@ pub fn Board.next_job(edit self, room: Int) -> Job? {
 
   if @news.any(item => item.1 is not :case(_)) { return none }
   job = @waiting.remove(try @waiting.find_where(each => @can_start(each, room)))
-  if job.cases is not none {
+  if job.kind is :study(_) {
     @set_aside[job.ticket] = memory.for_study(job.problem.building)
   }
 
@@ -118,7 +119,7 @@ pub fn Board.next_job(edit self, room: Int) -> Job? {
 // There's always memory for one study. Another has to leave as much again, so that its start
 // doesn't get the next request refused.
 fn Board.can_start(self, job: Job, room: Int) -> Bool {
-  job.cases is none
+  job.kind is :solve
     or @set_aside.is_empty()
     or @memory_set_aside() + 2 * memory.for_study(job.problem.building) <= room
 }
@@ -156,14 +157,14 @@ fn run(job: Job) {
 
   // Only a solve posts an outcome, so a study gives the session no solution to keep.
   claim before Jobs.post(_, news) {
-    if news is :finished(_) { job.cases is none }
+    if news is :finished(_) { job.kind is :solve }
   }
 
-  Job { ticket, problem, cases } = job
+  Job { ticket, kind, problem } = job
   ending = tasks.cancel_when(
-    () => match cases {
-      some(chosen) => run_study(ticket, problem, chosen)
-      none => run_solve(ticket, problem)
+    () => match kind {
+      :solve => run_solve(ticket, problem)
+      :study(cases) => run_study(ticket, problem, cases)
     },
     () => {
       _ = Jobs.notify().wait_until(() => not Jobs.is_wanted(ticket))

@@ -3,14 +3,14 @@ import ./samples { case_of, suite }
 
 with Jobs = Board()
 
-fn submit(ticket: Ticket, cases: Cases?) {
+fn submit(ticket: Ticket, kind: JobKind) {
   problem = Problem { building: Building(suite()), tolerance: 0.001, max_iterations: 50 }
-  Jobs.submit(Job { ticket, problem, cases })
+  Jobs.submit(Job { ticket, kind, problem })
 }
 
 // Submits a job, and returns its news up to its ending.
-fn news_of(ticket: Ticket, cases: Cases? = none) -> List<News> {
-  submit(ticket, cases)
+fn news_of(ticket: Ticket, kind: JobKind) -> List<News> {
+  submit(ticket, kind)
   var heard = List<News>()
   while heard.last() is none | some(:progress(_, _) | :case(_)) {
     expect Jobs.notify().wait_until(() => Jobs.has_news())
@@ -23,17 +23,17 @@ fn news_of(ticket: Ticket, cases: Cases? = none) -> List<News> {
 }
 
 test "a job that panics still has one ending, and later jobs are run" {
-  cases: Cases? = if each(false, true) { :defaults } else { none }
+  kind = each(JobKind.solve, JobKind.study(:defaults))
   _ = tasks.cancel_when(() => {
-    _ = simulate(only: [:task_panic], () => news_of(1, cases))
-    expect news_of(2) is [.., :finished(outcome)] and outcome.report.verdict is :passed
+    _ = simulate(only: [:task_panic], () => news_of(1, kind))
+    expect news_of(2, :solve) is [.., :finished(outcome)] and outcome.report.verdict is :passed
     expect not Jobs.has_news()
   }, work)
 }
 
 test "a study has only one case waiting to be sent, however long that takes" {
   _ = tasks.cancel_when(() => {
-    submit(1, :defaults)
+    submit(1, :study(:defaults))
     for number in 1..=5 {
       _ = tasks.sleep(1m)
       expect Jobs.next_news() is some((_, :case(case))) and case.number == number
@@ -46,10 +46,10 @@ test "a solve doesn't wait for studies to end, though their reader is slow" {
   _ = tasks.cancel_when(
     () => simulate(only: [], () => {
       cases = Cases(List.filled_by(30, i => case_of("{i}", []))) catch _ { panic("they're valid") }
-      submit(1, cases)
-      submit(2, cases)
+      submit(1, :study(cases))
+      submit(2, :study(cases))
       _ = tasks.sleep(1s)
-      submit(3, none)
+      submit(3, :solve)
       loop {
         _ = tasks.sleep(1s)
         (ticket, news) = Jobs.next_news() else panic("there's news")
@@ -70,8 +70,8 @@ fn started(room: Int) -> List<Ticket> {
 }
 
 test "without memory for more, studies run one at a time, and a solve doesn't wait for them" {
-  for ticket in 1..=3 { submit(Ticket(ticket), :defaults) }
-  submit(4, none)
+  for ticket in 1..=3 { submit(Ticket(ticket), :study(:defaults)) }
+  submit(4, :solve)
   expect started(room: 0) == [1, 4]
 
   Jobs.cancel(1)
@@ -85,7 +85,7 @@ test "without memory for more, studies run one at a time, and a solve doesn't wa
 
 test "a study starts beside others only if that leaves as much room again" {
   each_study = memory.for_study(Building(suite()))
-  for ticket in 1..=3 { submit(Ticket(ticket), :defaults) }
+  for ticket in 1..=3 { submit(Ticket(ticket), :study(:defaults)) }
   expect started(3 * each_study - 1) == [1]
   expect started(3 * each_study) == [2]
   expect Jobs.memory_set_aside() == 2 * each_study

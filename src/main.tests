@@ -181,8 +181,8 @@ test "solves and changes at the same time each get the answer for their own buil
   })
 }
 
-// Solves run beside later requests, and one that's accepted gets no reply at first. So this looks
-// for an order of requests and news in which the model gives these replies and every solve ends.
+// Jobs run beside later requests, and one that's accepted gets no reply at first. So this looks
+// for an order of requests and news in which the model gives these replies and every job ends.
 fn explained(before: Model, requests: [(Int, Request)], replies: [Reply]) -> Model? {
   if requests.first() is some((id, request)) {
     var next = copy before
@@ -198,10 +198,10 @@ fn explained(before: Model, requests: [(Int, Request)], replies: [Reply]) -> Mod
     return if next.accepts_news(reply) { explained(next, requests, replies[1..]) } else { none }
   }
 
-  if requests.is_empty() and not before.is_solving() { before } else { none }
+  if requests.is_empty() and not before.has_unfinished_jobs() { before } else { none }
 }
 
-// Each has a model of its own, so neither may see or alter the other's scenarios or solves.
+// Each has a model of its own, so neither may see or alter the other's scenarios or jobs.
 test "two clients with the same handles and ids each get a plain model's replies" (seed: u32) {
   with_server(() => {
     _ = simulate(only: [], () => tasks.map_index(2, client => {

@@ -78,7 +78,7 @@ pub type Model {
 }
 
 pub fn Model.new() -> Model { Model {} }
-pub fn Model.is_solving(self) -> Bool { not @solves.is_empty() or not @studies.is_empty() }
+pub fn Model.has_unfinished_jobs(self) -> Bool { not @solves.is_empty() or not @studies.is_empty() }
 
 fn error(id: CallId, code: Str) -> Reply { :error(Refused { id, code, message: "" }) }
 
@@ -215,7 +215,7 @@ fn study_replies(call: Study, scenario: Scenario, start: List<Room>) -> List<Rep
   ]
 }
 
-// Returns true if this is the right reply for an unfinished solve or study to send next.
+// Returns true if this is the right reply for an unfinished job to send next.
 pub fn Model.accepts_news(edit self, reply: Reply) -> Bool {
   for id, due in copy @studies {
     if without_message(reply) != due[0] { continue }

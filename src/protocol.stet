@@ -1,4 +1,5 @@
 // The messages on the wire, each of which is a line of JSON. README.md describes them.
+// A `cancel` and the errors' messages say "solve" for any job, whether it's a solve or a study.
 import format { Flat }
 import json { Json }
 import ./building { Description, Name }
@@ -43,7 +44,7 @@ pub data Solve {
 pub data Study {
   id: CallId,
   scenario: Name,
-  cases: List<ListedCase>? = none,
+  cases: List<ListedCase>? = none,  // Without a list, a study has the default cases.
   tolerance: Tolerance = default_tolerance,
   max_iterations: IterationLimit = default_max_iterations,
 }

@@ -5,9 +5,9 @@ pub type Refusal =
   | exists(Text)     // It would create something whose name is taken.
   | too_large(Text)  // It's over a limit on size.
   | full(Text)       // The connection or the server has no room for more.
-  | busy(Text)       // The connection has too many unfinished solves.
-  | canceled(Text)   // The client canceled a solve.
-  | stopped(Text)    // A solve began, but ran out of memory or met a bug.
+  | busy(Text)       // The connection has too many unfinished jobs.
+  | canceled(Text)   // The client canceled a job.
+  | stopped(Text)    // A job began, but ran out of memory or met a bug.
 
 pub fn Refusal.code_and_message(self) -> (Str, Str) {
   match self {

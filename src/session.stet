@@ -1,21 +1,21 @@
-// Carries out one connection's requests, and turns its solves' news into replies. Nothing waits.
+// Carries out one connection's requests, and turns its jobs' news into replies. Nothing waits.
 import format { Flat }
 import ./building { Building, Name }
 import ./cases { Cases }
-import ./jobs { Job, Jobs, News, Ticket }
+import ./jobs { Job, JobKind, Jobs, News, Ticket }
 import ./memory
 import ./protocol {
   CallId, CaseEnded, Create, Described, Done, Edit, Fork, Progress, Reply, Request, Solve, Solved,
   Studied, Study,
 }
 import ./refusal { Refusal }
-import ./solution { Room }
-import ./solve { Outcome, Problem }
+import ./solution { Room, Tolerance }
+import ./solve { IterationLimit, Outcome, Problem }
 import ./workspace { LastSolution, Scenario, Workspace }
 
-const max_unfinished = 100
+const max_unfinished_jobs = 100
 
-// A solve is of its scenario as that was when it was asked for. A study counts as a solve here.
+// The call that a job has yet to answer. It's about the scenario as that was when the call came.
 data Unfinished { id: CallId, scenario: Name, revision: Int, started_from: Name? }
 
 pub type Session {
@@ -23,11 +23,11 @@ pub type Session {
   unfinished: Map<Ticket, Unfinished> = Map(),
   last_ticket: Ticket = 0,
 }
-  // A solve's revision stays that of the building it was given, whatever happens while it runs.
+  // A job's revision stays that of the building it was given, whatever happens while it runs.
   claim every _, call in @unfinished { call.revision <= @workspace.last_revision }
   claim every pub method { workspace.keeps_revisions(old @workspace, @workspace) }
 
-  // No ticket is used twice, and no two unfinished solves have the same id.
+  // No ticket is used twice, and no two unfinished jobs have the same id.
   claim every ticket, _ in @unfinished { ticket <= @last_ticket }
   claim every pub method { @last_ticket >= old @last_ticket }
   claim every ticket, call in @unfinished {
@@ -37,8 +37,11 @@ pub type Session {
 pub fn Session.new() -> Session { Session {} }
 
 pub fn Session.has_scenarios(self) -> Bool { not @workspace.scenarios.is_empty() }
-pub fn Session.is_solving(self) -> Bool { not @unfinished.is_empty() }
-pub fn Session.has_finished_solving(self) -> Bool { @last_ticket > 0 and not @is_solving() }
+pub fn Session.has_unfinished_jobs(self) -> Bool { not @unfinished.is_empty() }
+
+pub fn Session.has_finished_solving(self) -> Bool {
+  @last_ticket > 0 and not @has_unfinished_jobs()
+}
 
 // Returns the replies that can be sent at once.
 pub fn Session.respond(edit self, id: CallId, take request: Request) -> List<Reply> fails Refusal {
@@ -60,7 +63,7 @@ pub fn Session.respond(edit self, id: CallId, take request: Request) -> List<Rep
 
   // One that's accepted does what it asks for, and nothing else.
   claim if succeeds { has_right_scenarios(old request, old @workspace, @workspace) }
-  claim if succeeds { has_right_solves(id, old request, old self, self) }
+  claim if succeeds { has_right_jobs(id, old request, old self, self) }
   claim if succeeds { has_right_replies(id, old request, @workspace, result) }
 
   // A solve or a study becomes one job, with the client's building, cases, tolerance and limit on
@@ -71,7 +74,7 @@ pub fn Session.respond(edit self, id: CallId, take request: Request) -> List<Rep
 
   claim if succeeds and old request is :solve(_) | :study(_) { Jobs.submit.calls.size == 1 }
 
-  // A cancel stops the job of the solve that it names.
+  // A cancel stops the job that it names.
   claim before Jobs.cancel(ticket) {
     old request is :cancel(call) and (old @unfinished).get(ticket)?.id == call.solve
   }
@@ -99,11 +102,11 @@ pub fn Session.respond(edit self, id: CallId, take request: Request) -> List<Rep
       [:ok(Done { id, revision })]
     }
     :solve(call) => {
-      @begin_job(id, call, cases: none)
+      @begin_job(id, :solve, call.scenario, call.tolerance, call.max_iterations)
       []
     }
-    :study(Study { scenario, cases, tolerance, max_iterations, .. }) => {
-      @begin_job(id, Solve { id, scenario, tolerance, max_iterations }, Cases(cases))
+    :study(call) => {
+      @begin_job(id, :study(Cases(call.cases)), call.scenario, call.tolerance, call.max_iterations)
       []
     }
     :cancel(call) => {
@@ -142,14 +145,20 @@ fn Session.describe(self, id: CallId, name: Name) -> Reply {
   })
 }
 
-fn Session.begin_job(edit self, id: CallId, call: Solve, take cases: Cases?) {
+fn Session.begin_job(
+  edit self,
+  id: CallId,
+  take kind: JobKind,
+  name: Name,
+  tolerance: Tolerance,
+  max_iterations: IterationLimit,
+) {
   proved require every _, other in @unfinished { other.id != id }
 
-  Solve { scenario: name, tolerance, max_iterations, .. } = call
   scenario = @workspace.get(name)
   start = @workspace.start_for(name)
-  if @unfinished.size >= max_unfinished {
-    fail Refusal.busy("a connection has at most {max_unfinished} unfinished solves")
+  if @unfinished.size >= max_unfinished_jobs {
+    fail Refusal.busy("a connection has at most {max_unfinished_jobs} unfinished solves")
   }
 
   @last_ticket += 1
@@ -161,7 +170,7 @@ fn Session.begin_job(edit self, id: CallId, call: Solve, take cases: Cases?) {
   }
 
   problem = Problem { building: scenario.building, start: start?.rooms, tolerance, max_iterations }
-  Jobs.submit(Job { ticket: @last_ticket, problem, cases })
+  Jobs.submit(Job { ticket: @last_ticket, kind, problem })
 }
 
 fn Session.cancel(edit self, id: CallId) {
@@ -173,7 +182,7 @@ fn Session.cancel(edit self, id: CallId) {
 pub fn Session.hear(edit self, ticket: Ticket, take news: News) -> Reply {
   spec asked = (old @unfinished).get(ticket)
 
-  // The news goes, unaltered, to the solve that it's about, under the revision that was solved.
+  // The news goes, unaltered, to its own job's call, under the revision that was solved.
   claim asked is some(call) and is_reply_for(call, old news, result)
 
   // A solution is kept only by the scenario that was solved, and only if that hasn't changed since.
@@ -186,9 +195,9 @@ pub fn Session.hear(edit self, ticket: Ticket, take news: News) -> Reply {
           identical(@workspace, old @workspace)
         }
 
-  // Anything but progress or a case ends this solve, and no other.
+  // Anything but progress or a case ends this job, and no other.
   claim @unfinished.get(ticket) == if old news is :progress(_, _) | :case(_) { asked } else { none }
-  claim keeps_solves_other_than(ticket, old self, self)
+  claim keeps_jobs_other_than(ticket, old self, self)
 
   call = copy @unfinished[ticket]
   if news.is_ending() { @unfinished.swap_remove(ticket) }
@@ -231,11 +240,11 @@ spec fn has_right_scenarios(request: Request, before: Workspace, after: Workspac
   }
 }
 
-spec fn has_right_solves(id: CallId, request: Request, before: Session, after: Session) -> Bool {
+spec fn has_right_jobs(id: CallId, request: Request, before: Session, after: Session) -> Bool {
   match request {
     :solve(Solve { scenario, .. }) | :study(Study { scenario, .. }) => after.last_ticket
         == before.last_ticket + 1
-      and keeps_solves_other_than(after.last_ticket, before, after)
+      and keeps_jobs_other_than(after.last_ticket, before, after)
       and after.unfinished.get(after.last_ticket) is some(added)
       and added.id == id
       and added.scenario == scenario
@@ -249,7 +258,7 @@ spec fn has_right_solves(id: CallId, request: Request, before: Session, after: S
   }
 }
 
-spec fn keeps_solves_other_than(ticket: Ticket, before: Session, after: Session) -> Bool {
+spec fn keeps_jobs_other_than(ticket: Ticket, before: Session, after: Session) -> Bool {
   every other: Ticket {
     other == ticket or after.unfinished.get(other) == before.unfinished.get(other)
   }
@@ -284,26 +293,31 @@ spec fn has_right_replies(
 }
 
 spec fn is_job_for(request: Request, before: Workspace, job: Job) -> Bool {
+  is_kind_for(request, job.kind) and is_problem_for(request, before, job.problem)
+}
+
+spec fn is_kind_for(request: Request, kind: JobKind) -> Bool {
   match request {
-    :solve(call) => is_problem_for(call, before, job.problem) and job.cases is none
-    :study(Study { id, scenario, cases, tolerance, max_iterations }) => is_problem_for(
-      Solve { id, scenario, tolerance, max_iterations },
-      before,
-      job.problem,
-    )
-      and match cases {
-        some(given) => job.cases is some(:listed(listed)) and identical(listed, given)
-        none => job.cases is some(:defaults)
-      }
+    :solve(_) => kind is :solve
+    :study(call) => match call.cases {
+      some(given) => kind is :study(:listed(listed)) and identical(listed, given)
+      none => kind is :study(:defaults)
+    }
     else => false
   }
 }
 
-spec fn is_problem_for(call: Solve, before: Workspace, problem: Problem) -> Bool {
-  before.scenarios.get(call.scenario) is some(scenario)
-    and identical(problem.building, scenario.building)
-    and problem.tolerance == call.tolerance
-    and problem.max_iterations == call.max_iterations
+spec fn is_problem_for(request: Request, before: Workspace, problem: Problem) -> Bool {
+  match request {
+    :solve(Solve { scenario, tolerance, max_iterations, .. })
+        | :study(Study { scenario, tolerance, max_iterations, .. }) => {
+      before.scenarios.get(scenario) is some(asked)
+        and identical(problem.building, asked.building)
+        and problem.tolerance == tolerance
+        and problem.max_iterations == max_iterations
+    }
+    else => false
+  }
 }
 
 spec fn is_reply_for(call: Unfinished, news: News, reply: Reply) -> Bool {

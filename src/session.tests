@@ -1,4 +1,4 @@
-// Here nothing runs a job until the test does, so it can act while a solve is unfinished.
+// Here nothing runs a job until the test does, so it can act while one is unfinished.
 import random
 import ./building { MinDrop, Opening }
 import ./jobs { Board }
@@ -58,7 +58,7 @@ test "an id and a place are taken until the solve ends" {
   session.ask_to_solve(0)
 }
 
-test "a study takes one place among the unfinished solves" {
+test "a study takes one place among the unfinished jobs" {
   var session = with_base()
   for id in 0..99 { session.ask_to_solve(id) }
   expect session.respond(99, :study(Study { id: 99, scenario: "base" })) == []
@@ -72,7 +72,7 @@ test "a solve that's stopped ends with an error" {
   job = Jobs.next_job(ample_room) else panic("there's no job")
   expect session.hear(job.ticket, :stopped("memory"))
     is :error(Refused { id: 1, code: "stopped", .. })
-  expect not session.is_solving()
+  expect not session.has_unfinished_jobs()
 }
 
 test "a canceled solve is never heard from again, even if its id is used for another" {
@@ -118,11 +118,11 @@ fn begin(job: Job) -> Begun {
 }
 
 fn work_on(job: Job, edit news: List<News>) -> News? {
-  if job.cases is some(cases) {
-    return :studied(try study(job.problem, cases, case => news.push(:case(case))))
+  problem = job.problem
+  match job.kind {
+    :solve => :finished(try solve.solve(problem, (step, gap) => news.push(:progress(step, gap))))
+    :study(cases) => :studied(try study(problem, cases, case => news.push(:case(case))))
   }
-
-  :finished(try solve.solve(job.problem, (step, gap) => news.push(:progress(step, gap))))
 }
 
 // Begins a job, has one post its next news, or hears some. A job posts even after it's canceled.
@@ -152,12 +152,12 @@ test "any sequence of requests and news gets the replies of a plain model" (seed
       session.expect_as_modeled(edit plain, -1, :describe(Target { id: -1, scenario }))
     }
 
-    expect session.is_solving() == plain.is_solving()
+    expect session.has_unfinished_jobs() == plain.has_unfinished_jobs()
   }
 
-  // Every solve that wasn't canceled comes to an end.
+  // Every job that wasn't canceled comes to an end.
   for _ in 0..2_000 { session.advance(edit plain, edit begun, edit rng) }
-  expect not plain.is_solving() and not session.is_solving()
+  expect not plain.has_unfinished_jobs() and not session.has_unfinished_jobs()
 }
 
 type Airflow = of_solve(Solution?) | of_study(List<Worst>)

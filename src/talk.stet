@@ -1,4 +1,4 @@
-// Handles one connection: it reads requests, and sends their replies and the news of its solves.
+// Handles one connection: it reads requests, and sends their replies and the news of its jobs.
 import net
 import tasks
 import server/listener
@@ -46,7 +46,7 @@ fn converse(edit connection: listener.Connection) {
       Jobs.notify(),
       () => Jobs.has_news(),
     ) catch :closed {
-      return finish_solves(edit connection, edit session)
+      return finish_jobs(edit connection, edit session)
     }
 
     line = input else continue
@@ -84,7 +84,7 @@ fn wait_for_input(edit connection: listener.Connection) {
 
 // A study of the largest building can take days.
 fn idle_timeout_for(session: Session) -> Duration {
-  if session.is_solving() { return forever }
+  if session.has_unfinished_jobs() { return forever }
   if session.has_scenarios() { idle_timeout_with_scenarios } else { options.idle_timeout }
 }
 
@@ -95,7 +95,7 @@ fn send(edit connection: listener.Connection, reply: Reply) {
 }
 
 // More news can be posted while this waits to send, so it sends just one piece, or a long line of
-// solves would keep the client's requests from being read.
+// jobs would keep the client's requests from being read.
 fn send_next_news(edit connection: listener.Connection, edit session: Session) {
   // The session gets the news as it left the board.
   claim before Session.hear(_, heard_ticket, heard) {
@@ -106,8 +106,8 @@ fn send_next_news(edit connection: listener.Connection, edit session: Session) {
 }
 
 // A client that has closed its sending side may still be reading. If it isn't, a write soon fails.
-fn finish_solves(edit connection: listener.Connection, edit session: Session) {
-  while session.is_solving() {
+fn finish_jobs(edit connection: listener.Connection, edit session: Session) {
+  while session.has_unfinished_jobs() {
     connection.mark_idle()
 
     // Only a read is woken by a shutdown, so this has to keep looking for one.
