@@ -1,11 +1,10 @@
 import ./building { Building }
-import ./samples { case_of, suite }
+import ./samples { case_of, problem_of, suite }
 
 with Jobs = Board()
 
 fn submit(ticket: Ticket, kind: JobKind) {
-  problem = Problem { building: Building(suite()), tolerance: 0.001, max_iterations: 50 }
-  Jobs.submit(Job { ticket, kind, problem })
+  Jobs.submit(Job { ticket, kind, problem: problem_of(Building(suite())) })
 }
 
 // Submits a job, and returns its news up to its ending.

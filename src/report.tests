@@ -1,7 +1,8 @@
 import ./building { Coefficient, Description, Direction }
 
-// Judges a room that air passes straight through at the given rate, with a tolerance of 0.5.
-fn judged(rate: F64, required: Direction?) -> Report {
+// Judges a room that air passes straight through at the given rate, with a tolerance of 0.5. The
+// drop is across its door.
+pub fn judged(rate: F64, required: Direction?, drop: F64 = 0.0) -> Report {
   building = Building(Description {
     rooms: ["lab"],
     openings: [
@@ -10,7 +11,8 @@ fn judged(rate: F64, required: Direction?) -> Report {
     ],
   })
 
-  judge(building, Solution.check(building, [0.0], [rate, rate], 0.5) else panic("it balances"), 0.0)
+  found = Solution.check(building, [-drop], [rate, rate], 0.5) else panic("it balances")
+  judge(building, found, imbalance: 0.0)
 }
 
 test "a flow passes if it clearly runs the required way, or has none" {

@@ -1,9 +1,10 @@
-// Buildings and cases that several modules' tests use.
+// Buildings, problems and cases that several modules' tests use.
 import json
 import random
-import ./building { Description, Fan, Name, Opening }
+import ./building { Building, Description, Fan, Name, Opening }
 import ./cases { ListedCase }
 import ./changes { Change }
+import ./solve { Problem }
 
 // Air is blown into a corridor, and drawn through a door into a laboratory and out by its exhaust.
 // Both rooms also leak to the outside.
@@ -83,6 +84,10 @@ pub fn with_min_drops(edit rng: random.Rng, take parts: Description) -> Descript
   }
 
   parts
+}
+
+pub fn problem_of(building: Building) -> Problem {
+  Problem { building, tolerance: 0.001, max_iterations: 50 }
 }
 
 pub fn case_of(name: Name, changes: List<Change>) -> ListedCase {

@@ -3,12 +3,8 @@ import random
 import ./building { Description, Fan, MinDrop, Opening }
 import ./changes { applied, Change }
 import ./model { plain_flows }
-import ./samples { suite, tangle, with_min_drops }
+import ./samples { problem_of, suite, tangle, with_min_drops }
 import ./solution { LitersPerSecond }
-
-fn problem_of(building: Building) -> Problem {
-  Problem { building, tolerance: 0.001, max_iterations: 50 }
-}
 
 fn outcome_of(problem: Problem) -> Outcome {
   solve(problem, (_, _) => {}) else panic("it wasn't canceled")

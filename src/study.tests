@@ -2,7 +2,7 @@ import random
 import ./building { Building, Description, Direction, MinDrop, Opening }
 import ./changes { applied, Change }
 import ./study_model { plain_default_cases, plain_study }
-import ./samples { case_of, suite, tangle, with_min_drops }
+import ./samples { case_of, problem_of, suite, tangle, with_min_drops }
 import ./solution { Room }
 
 fn solved_rooms(problem: Problem) -> Frozen<List<Room>> {
@@ -18,14 +18,14 @@ fn verdicts_of(problem: Problem, cases: List<List<Change>>) -> List<Verdict> {
 }
 
 test "if the first case has no solution, the others start where it did" {
-  base = Problem { building: Building(suite()), tolerance: 0.001, max_iterations: 50 }
+  base = problem_of(Building(suite()))
   start = solved_rooms(Problem { ..base, building: applied(base.building, [:stop("exhaust")]) })
   expect verdicts_of(Problem { ..base, start, max_iterations: 0 }, [[:stop("exhaust")], []])
     == [:not_converged, :failed, :not_converged]
 }
 
 test "the first case that a fork would refuse is named before any is reported" {
-  base = Problem { building: Building(suite()), tolerance: 0.001, max_iterations: 50 }
+  base = problem_of(Building(suite()))
   cases = Cases([
     case_of("fine", []),
     case_of("typo", [:stop("exhuast")]),
@@ -58,7 +58,7 @@ test "a study gives what a client would work out from a fork and a solve for eac
   var rng = random.new(seed)
   var parts = tangle(edit rng, rng.between(1, 5))
   if rng.chance(0.5) { parts = with_min_drops(edit rng, parts) }
-  other = Problem { building: Building(tangle(edit rng, 3)), tolerance: 1, max_iterations: 50 }
+  other = Problem { ..problem_of(Building(tangle(edit rng, 3))), tolerance: 1 }
   base = Problem {
     building: Building(parts),
     start: if rng.chance(0.5) { solved_rooms(other) } else { none },

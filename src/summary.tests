@@ -1,22 +1,4 @@
-import ./building { Building, Description, Direction, Opening }
-import ./report { judge, not_converged, sealed }
-
-// Air passes straight through a room at the given rate, and its door's drop is twice that.
-fn through_door(rate: F64, required: Direction?) -> Report {
-  building = Building(Description {
-    rooms: ["lab"],
-    openings: [
-      Opening { name: "door", from: "outside", to: "lab", coefficient: 1.0, required },
-      Opening { name: "vent", from: "lab", to: "outside", coefficient: 1.0 },
-    ],
-  })
-
-  judge(
-    building,
-    Solution.check(building, [-2.0 * rate], [rate, rate], 0.5) else panic("it balances"),
-    imbalance: 0.0,
-  )
-}
+import ./report { judged, not_converged, sealed }
 
 // The cases are named 0, 1 and so on.
 fn summary_of(reports: [Report]) -> Summary {
@@ -26,7 +8,7 @@ fn summary_of(reports: [Report]) -> Summary {
 }
 
 test "a study passes if all its cases do, fails if any does, and is otherwise incomplete" {
-  (passed, failed) = (through_door(5.0, :forward), through_door(-5.0, :forward))
+  (passed, failed) = (judged(5.0, :forward), judged(-5.0, :forward))
   unsure = each(not_converged(9.0), sealed(["lab"], 9.0))
   expect summary_of([passed, passed]).verdict() is :passed
   expect summary_of([passed, unsure, passed]).verdict() is :incomplete
@@ -35,13 +17,17 @@ test "a study passes if all its cases do, fails if any does, and is otherwise in
 }
 
 test "each rate and drop is measured in the direction that its own case requires" {
-  reports = [through_door(-3.0, :forward), through_door(4.0, :backward), through_door(-9.0, none)]
+  reports = [
+    judged(-3.0, :forward, drop: -6.0),
+    judged(4.0, :backward, drop: 8.0),
+    judged(-9.0, none, drop: -18.0),
+  ]
   expect summary_of(reports).worst.values()
     == [Worst { name: "door", case: "1", rate: -4, drop: -8.0 }]
 }
 
 test "only an exact tie goes to the earlier case" {
-  first = through_door(3.0, :forward)
-  expect summary_of([first, through_door(-3.0, :backward)]).worst["door"].case == "0"
-  expect summary_of([first, through_door(2.99999999999, :forward)]).worst["door"].case == "1"
+  first = judged(3.0, :forward)
+  expect summary_of([first, judged(-3.0, :backward)]).worst["door"].case == "0"
+  expect summary_of([first, judged(2.99999999999, :forward)]).worst["door"].case == "1"
 }
