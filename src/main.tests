@@ -5,7 +5,7 @@ import random
 import streams
 import tasks
 import server/scenarios { checkpoint, send_sigterm, wait, write_bytes }
-import ./building { Description, Fan, FanFlow, MinDrop, Opening }
+import ./building { Description, Fan, MinDrop, Opening }
 import ./cases { ListedCase }
 import ./changes { Change }
 import ./model { draw_request, Model, without_message }
@@ -13,7 +13,7 @@ import ./protocol {
   Cancel, Create, Done, Edit, Fork, Goodbye, Refused, Reply, Request, Solve, Solved, Study, Target,
 }
 import ./report { Report }
-import ./samples { case_of, suite }
+import ./samples { case_of, exhaust_at, lab_holding, one_lab, suite, turned }
 import ./solution { Tolerance }
 
 with scenarios
@@ -46,7 +46,10 @@ fn call(connection: Str, requests: [Request]) -> List<Reply> {
   replies_in(send(connection, lines_of(requests)))
 }
 
-fn create(id: Int, scenario: Str) -> Request { :create(Create { id, scenario, building: suite() }) }
+fn create(id: Int, scenario: Str, building: Description) -> Request {
+  :create(Create { id, scenario, building })
+}
+
 fn describe(id: Int, scenario: Str) -> Request { :describe(Target { id, scenario }) }
 fn solve(id: Int, scenario: Str) -> Request { :solve(Solve { id, scenario }) }
 
@@ -64,8 +67,9 @@ fn result_of(id: Int, replies: [Reply]) -> Solved {
 
 test "a scenario is described as it was created, and only to its own connection" {
   with_server(() => {
-    expect call("ann", [create(1, "base")]) is [:ok(Done { id: 1, revision: some(1) })]
-    expect call("ann", [create(2, "base")]) is [:error(Refused { id: 2, code: "exists", .. })]
+    expect call("ann", [create(1, "base", suite())]) is [:ok(Done { id: 1, revision: some(1) })]
+    expect call("ann", [create(2, "base", suite())])
+      is [:error(Refused { id: 2, code: "exists", .. })]
     expect call("ann", [describe(3, "base")]) is [:scenario(found)] and found.building == suite()
     expect call("bob", [describe(4, "base")]) is [:error(Refused { id: 4, code: "not_found", .. })]
   })
@@ -73,7 +77,7 @@ test "a scenario is described as it was created, and only to its own connection"
 
 test "a solve streams its progress, and then sends its result" {
   with_server(() => {
-    replies = call("ann", [create(1, "base"), solve(2, "base")])
+    replies = call("ann", [create(1, "base", suite()), solve(2, "base")])
     [:ok(_), .., :result(solved)] = replies else panic("there's no result")
     expect solved.id == 2 and solved.report.value.verdict is :passed
     expect replies.size == solved.iterations + 3
@@ -85,7 +89,7 @@ test "a solve streams its progress, and then sends its result" {
 
 test "a solve that runs out of iterations has no flows to be mistaken for an answer" {
   with_server(() => {
-    _ = call("ann", [create(1, "base")])
+    _ = call("ann", [create(1, "base", suite())])
     request = `{"id":2,"op":"solve","scenario":"base","tolerance":1e-06,"max_iterations":0}`
     expect send("ann", request + "\n").lines() == [
       `{"type":"progress","id":2,"iteration":0,"imbalance":310}`,
@@ -112,7 +116,7 @@ test "a solve is judged at the tolerance that the client wrote, or else at 0.001
       (`,"tolerance":0.000001`, 0.000001, "passed"),
     ] {
       text = send("ann", `{"id":2,"op":"solve","scenario":"s"` + field + "}\n")
-      report = result_of(2, text.lines().map(line => json.decode_strict<Reply>(line))).report.value
+      report = result_of(2, replies_in(text)).report.value
       expect report.solution is some(found) and F64(found.tolerance) == tolerance
       expect report.verdict.name == verdict
     }
@@ -121,7 +125,7 @@ test "a solve is judged at the tolerance that the client wrote, or else at 0.001
 
 test "a tolerance or a limit that's out of range is refused, and not rounded into range" {
   with_server(() => {
-    _ = call("ann", [create(1, "base")])
+    _ = call("ann", [create(1, "base", suite())])
     for field in [
       `"tolerance":0.000000999`,
       `"tolerance":100.000000001`,
@@ -137,7 +141,7 @@ test "a tolerance or a limit that's out of range is refused, and not rounded int
 
 test "a fork starts from its parent's solution, once there is one" {
   with_server(() => {
-    _ = call("ann", [create(1, "base"), fork(2, "twin", "base", [])])
+    _ = call("ann", [create(1, "base", suite()), fork(2, "twin", "base", [])])
     _ = call("ann", [:solve(Solve { id: 3, scenario: "base", max_iterations: 1 })])
     expect result_of(4, call("ann", [solve(4, "base")])).started_from is none
 
@@ -155,11 +159,11 @@ test "a fork starts from its parent's solution, once there is one" {
 test "solves and changes at the same time each get the answer for their own building" {
   with_server(() => {
     conversations = simulate(only: [], () => tasks.map(["ann", "bob"], client => call(client, [
-      create(1, "base"),
+      create(1, "base", suite()),
       fork(2, "a", "base", []),
       fork(3, "b", "base", [:open("door")]),
       solve(4, "a"),
-      :change(Edit { id: 5, scenario: "a", changes: [:stop("exhaust")] }),
+      change(5, "a", [:stop("exhaust")]),
       solve(6, "a"),
       solve(7, "b"),
       solve(8, "base"),
@@ -220,7 +224,7 @@ test "two clients with the same handles and ids each get a plain model's replies
 
 test "solves that have to wait their turn all finish" {
   with_server(() => {
-    _ = call("ann", [create(0, "base")])
+    _ = call("ann", [create(0, "base", suite())])
     replies = simulate(only: [], () => call("ann", List.filled_by(12, id => solve(id, "base"))))
     for id in 0..12 {
       expect result_of(id, replies).report.value.verdict is :passed
@@ -230,7 +234,7 @@ test "solves that have to wait their turn all finish" {
 
 test "a solve that's canceled as it runs has exactly one ending, and the others finish" {
   with_server(() => {
-    _ = call("ann", [create(1, "base")])
+    _ = call("ann", [create(1, "base", suite())])
     replies = simulate(only: [], () => {
       call("ann", [solve(2, "base"), solve(3, "base"), :cancel(Cancel { id: 4, solve: 2 })])
     })
@@ -245,7 +249,7 @@ test "a solve that's canceled as it runs has exactly one ending, and the others 
 
 test "changing a fork leaves its parent and its sibling as they were" {
   with_server(() => {
-    _ = call("ann", [create(1, "base")])
+    _ = call("ann", [create(1, "base", suite())])
     _ = send("ann", `{"id":2,"op":"fork","scenario":"a","parent":"base"}` + "\n")
     _ = send("ann", `{"id":3,"op":"fork","scenario":"b","parent":"base"}` + "\n")
     before = call("ann", [describe(4, "base"), describe(5, "b")])
@@ -283,7 +287,7 @@ test "a bad field is refused by name, and the connection carries on" {
 
 test "a line that isn't a request closes the connection, and later lines aren't run" {
   with_server(() => {
-    reply = write_bytes("ann", "hello\n{json.encode(create(1, "base"))}\n", 1s)
+    reply = write_bytes("ann", "hello\n{json.encode(create(1, "base", suite()))}\n", 1s)
     expect reply.bytes() == `{"type":"goodbye","reason":"not_a_request"}` + "\n"
     expect reply.is_closed()
   })
@@ -291,7 +295,7 @@ test "a line that isn't a request closes the connection, and later lines aren't 
 
 test "a silent client is dropped after a minute, or after eight hours if it has scenarios" {
   with_server(() => {
-    _ = call("ann", [create(1, "base")])
+    _ = call("ann", [create(1, "base", suite())])
     _ = call("bob", [describe(1, "base")])
     wait(2m)
     expect call("bob", []) is [:goodbye(Goodbye { reason: "idle" })]
@@ -305,7 +309,7 @@ test "a silent client is dropped after a minute, or after eight hours if it has 
 test "a shutdown doesn't wait for an idle client" {
   has_solved = each(false, true)
   with_server(() => {
-    _ = call("ann", [create(1, "base")])
+    _ = call("ann", [create(1, "base", suite())])
     if has_solved { _ = call("ann", [solve(2, "base")]) }
     since = checkpoint()
     send_sigterm()
@@ -316,17 +320,17 @@ test "a shutdown doesn't wait for an idle client" {
 }
 
 // Its result is too long for the network to hold, so the server has to wait for the client to read.
-fn create_wing(id: Int, scenario: Str) -> Request {
+fn wing() -> Description {
   var building = suite()
   for i in 0..1_000 { building.rooms.push("store-{i}".pad_end(64, 'x')) }
-  :create(Create { id, scenario, building })
+  building
 }
 
 // Unlike a named connection, this client reads nothing until it's told to. It asks for solves with
 // the ids 1 to 40, and leaves the server waiting to send their results.
 fn client_that_is_behind() -> net.Conn {
   client = net.connect("127.0.0.1", 8090)
-  client.add(lines_of([create_wing(0, "wing")]))
+  client.add(lines_of([create(0, "wing", wing())]))
   client.add(lines_of(List.filled_by(40, i => solve(i + 1, "wing"))))
   wait(1s)
   client
@@ -376,10 +380,10 @@ test "any request, at any point in a sweep, waits only for results on their way"
     for _ in 0..rng.below(40) { _ = next_reply(client, edit lines) }
 
     requests: List<Request> = [
-      create(41, "other"),
+      create(41, "other", suite()),
       fork(41, "other", "wing", []),
       describe(41, "wing"),
-      :change(Edit { id: 41, scenario: "wing", changes: [:open("door")] }),
+      change(41, "wing", [:open("door")]),
       :cancel(Cancel { id: 41, solve: rng.between(1, 40) }),
       :release(Target { id: 41, scenario: "wing" }),
     ]
@@ -421,35 +425,8 @@ test "a client may leave its replies unread for a minute, and then it's dropped"
   })
 }
 
-fn one_lab() -> Description {
-  Description {
-    rooms: ["corridor", "lab"],
-    openings: [
-      Opening { name: "facade", from: "outside", to: "corridor", coefficient: 10.0, exponent: 1.0 },
-      Opening {
-        name: "door",
-        from: "corridor",
-        to: "lab",
-        coefficient: 10.0,
-        open_coefficient: 1000.0,
-        required: :forward,
-      },
-    ],
-    fans: [
-      Fan { name: "supply", from: "outside", to: "lab", flow: 100.0 },
-      Fan { name: "exhaust", from: "lab", to: "outside", flow: 150.0 },
-    ],
-  }
-}
-
-fn create_b(building: Description) -> Request { :create(Create { id: 1, scenario: "b", building }) }
-
 fn study(id: Int, scenario: Str, cases: List<ListedCase>? = none) -> Request {
   :study(Study { id, scenario, cases })
-}
-
-fn setback() -> ListedCase {
-  case_of("setback", [:put_fan(Fan { ..one_lab().fans[1], flow: 120.0 })])
 }
 
 fn hundredths(value: F64) -> F64 { (value * 100.0).round() / 100.0 + 0.0 }
@@ -495,17 +472,10 @@ const study_of_b: List<Text> = [
 
 test "a study finds a door's worst case, whichever way the door is described" {
   var parts = one_lab()
-  if each(false, true) {
-    parts.openings[1] = Opening {
-      ..parts.openings[1],
-      from: "lab",
-      to: "corridor",
-      required: :backward,
-    }
-  }
+  if each(false, true) { parts.openings[1] = turned(parts.openings[1]) }
 
   with_server(() => {
-    text = send("ann", lines_of([create_b(parts), study(2, "b")]))
+    text = send("ann", lines_of([create(1, "b", parts), study(2, "b")]))
     expect digest(replies_in(text)) == study_of_b
     expect text.contains(
       `"counts":{"passed":3,"failed":1,"not_converged":0,"sealed":0},"worst":[{"name":"door","case":"stop exhaust","rate":-`
@@ -515,7 +485,10 @@ test "a study finds a door's worst case, whichever way the door is described" {
 
 test "a study has no case for a fan that's stopped or a door that's open" {
   with_server(() => {
-    _ = call("ann", [create_b(one_lab()), fork(2, "f", "b", [:stop("supply"), :open("door")])])
+    _ = call("ann", [
+      create(1, "b", one_lab()),
+      fork(2, "f", "b", [:stop("supply"), :open("door")]),
+    ])
     expect digest(call("ann", [study(3, "f")])) == [
       "1/2 as is: passed",
       "2/2 stop exhaust: failed, door stagnant",
@@ -526,8 +499,9 @@ test "a study has no case for a fan that's stopped or a door that's open" {
 }
 
 test "each listed case of a study changes the scenario afresh" {
+  setback = case_of("setback", [exhaust_at(120.0)])
   with_server(() => {
-    expect digest(call("ann", [create_b(one_lab()), study(2, "b", [setback()])])) == [
+    expect digest(call("ann", [create(1, "b", one_lab()), study(2, "b", [setback])])) == [
       "1/2 as is: passed",
       "2/2 setback: passed",
       "b at revision 1: passed",
@@ -544,7 +518,7 @@ test "each listed case of a study changes the scenario afresh" {
 
     power_cut = case_of("power cut", [:stop("supply"), :stop("exhaust")])
     new_hatch = case_of("new hatch", [:put_opening(hatch)])
-    expect digest(call("ann", [study(3, "b", [power_cut, setback(), new_hatch])])) == [
+    expect digest(call("ann", [study(3, "b", [power_cut, setback, new_hatch])])) == [
       "1/4 as is: passed",
       "2/4 power cut: failed, door stagnant",
       "3/4 setback: passed",
@@ -563,7 +537,7 @@ test "a study with sealed cases is incomplete" {
   ]
 
   with_server(() => {
-    _ = call("ann", [create_b(Description { rooms: ["store"], fans })])
+    _ = call("ann", [create(1, "b", Description { rooms: ["store"], fans })])
     expect send("ann", `{"id":2,"op":"study","scenario":"b"}` + "\n").lines() == [
       `{"type":"case","id":2,"number":1,"total":3,"name":"as is","verdict":"passed",`
         + `"reversed":[],"stagnant":[],"weak":[]}`,
@@ -580,7 +554,7 @@ test "a study with sealed cases is incomplete" {
 test "a study whose cases don't converge is incomplete" {
   with_server(() => {
     hasty = Request.study(Study { id: 2, scenario: "b", max_iterations: 0 })
-    expect digest(call("ann", [create_b(one_lab()), hasty])) == [
+    expect digest(call("ann", [create(1, "b", one_lab()), hasty])) == [
       "1/4 as is: not_converged",
       "2/4 stop supply: not_converged",
       "3/4 stop exhaust: not_converged",
@@ -591,12 +565,13 @@ test "a study whose cases don't converge is incomplete" {
 }
 
 test "a study with a bad case gets only an error, and leaves its id free" {
+  setback = case_of("setback", [exhaust_at(120.0)])
   with_server(() => {
-    _ = call("ann", [create_b(one_lab())])
-    expect call("ann", [study(2, "b", [setback(), case_of("typo", [:stop("exhuast")])])])
+    _ = call("ann", [create(1, "b", one_lab())])
+    expect call("ann", [study(2, "b", [setback, case_of("typo", [:stop("exhuast")])])])
         is [:error(Refused { id: 2, code: "not_found", message })]
       and message.contains("typo")
-    expect call("ann", [study(2, "b", [setback(), setback()])])
+    expect call("ann", [study(2, "b", [setback, setback])])
       is [:error(Refused { id: 2, code: "invalid", .. })]
     expect call("ann", [study(2, "b", some([]))])
       is [:error(Refused { id: 2, code: "invalid", .. })]
@@ -605,12 +580,9 @@ test "a study with a bad case gets only an error, and leaves its id free" {
 
 test "a study is of its scenario at the time, and uses no revision and keeps no solution" {
   with_server(() => {
-    _ = call("ann", [create_b(one_lab())])
+    _ = call("ann", [create(1, "b", one_lab())])
     replies = simulate(only: [], () => {
-      call("ann", [
-        study(2, "b"),
-        :change(Edit { id: 3, scenario: "b", changes: [:stop("exhaust")] }),
-      ])
+      call("ann", [study(2, "b"), change(3, "b", [:stop("exhaust")])])
     })
 
     expect replies.has(:ok(Done { id: 3, revision: 2 })) and digest(replies) == study_of_b
@@ -626,7 +598,7 @@ fn long_study(id: Int) -> Request {
 
 fn client_in_a_study() -> net.Conn {
   client = net.connect("127.0.0.1", 8090)
-  client.add(lines_of([create_b(Description { rooms: [] }), long_study(2)]))
+  client.add(lines_of([create(1, "b", Description { rooms: [] }), long_study(2)]))
   wait(1s)
   client
 }
@@ -670,7 +642,7 @@ test "a shutdown doesn't wait for a study" {
 test "studies that always have a case to send hold up no request, solve or shutdown" {
   with_server(() => {
     client = net.connect("127.0.0.1", 8090)
-    client.add(lines_of([create_b(one_lab()), long_study(2), long_study(3), long_study(4)]))
+    client.add(lines_of([create(1, "b", one_lab()), long_study(2), long_study(3), long_study(4)]))
     wait(1s)
     client.add(lines_of([solve(5, "b")]))
     wait(10ms)
@@ -689,19 +661,13 @@ test "studies that always have a case to send hold up no request, solve or shutd
   })
 }
 
-fn lab_holding(min_drop: MinDrop?) -> Description {
-  var parts = one_lab()
-  parts.openings[1].min_drop = min_drop
-  parts
-}
-
 fn change(id: Int, scenario: Str, changes: List<Change>) -> Request {
   :change(Edit { id, scenario, changes })
 }
 
 test "a min_drop is accepted from 0.001 to 1000, and described only where it's set" {
   with_server(() => {
-    request = lines_of([create_b(lab_holding(2.5))])
+    request = lines_of([create(1, "b", lab_holding(2.5))])
     for number in ["0.001", "1000"] {
       expect replies_in(send(number, request.replace("2.5", number))) is [:ok(_)]
       described = send(number, lines_of([describe(2, "b")]))
@@ -720,9 +686,9 @@ test "a min_drop with no required direction is refused wherever an opening is gi
   parts.openings[0].min_drop = 2.5
   put = Change.put_opening(parts.openings[0])
   with_server(() => {
-    _ = call("ann", [create_b(one_lab())])
+    _ = call("ann", [create(1, "b", one_lab())])
     for request in [
-      Request.create(Create { id: 2, scenario: "other", building: parts }),
+      create(2, "other", parts),
       fork(2, "other", "b", [put]),
       change(2, "b", [put]),
       study(2, "b", [case_of("tight facade", [put])]),
@@ -741,21 +707,14 @@ fn report_after(connection: Str, request: Request, scenario: Str = "b") -> Repor
 test "a door with less than its min_drop is weak, whichever way it's described" {
   (min_drop, is_turned): (MinDrop?, Bool) = (each(none, 10.0, 30.0), each(false, true))
   var parts = lab_holding(min_drop)
-  if is_turned {
-    parts.openings[1] = Opening {
-      ..parts.openings[1],
-      from: "lab",
-      to: "corridor",
-      required: :backward,
-    }
-  }
+  if is_turned { parts.openings[1] = turned(parts.openings[1]) }
 
   with_server(() => {
     hasty = Request.solve(Solve { id: 2, scenario: "b", max_iterations: 0 })
-    unsolved = send("bob", lines_of([create_b(parts), hasty]))
+    unsolved = send("bob", lines_of([create(1, "b", parts), hasty]))
     expect unsolved.ends_with(`"verdict":"not_converged"}` + "\n")
 
-    text = send("ann", lines_of([create_b(parts), solve(2, "b")]))
+    text = send("ann", lines_of([create(1, "b", parts), solve(2, "b")]))
     expect text.contains(
       if min_drop == 30.0 {
         `"verdict":"failed","reversed":[],"stagnant":[],"weak":["door"],`
@@ -772,9 +731,8 @@ test "a door with less than its min_drop is weak, whichever way it's described" 
 
 test "a fork inherits a min_drop, which is excused while the door is open and goes with a put" {
   with_server(() => {
-    _ = call("ann", [create_b(lab_holding(10.0))])
-    slower = Change.put_fan(Fan { ..one_lab().fans[1], flow: 120.0 })
-    forked = report_after("ann", fork(2, "f", "b", [slower]), "f")
+    _ = call("ann", [create(1, "b", lab_holding(10.0))])
+    forked = report_after("ann", fork(2, "f", "b", [exhaust_at(120.0)]), "f")
     expect forked.verdict is :failed and forked.weak == ["door"]
     expect forked.solution?.rooms is some([corridor, lab])
       and hundredths(corridor.pressure - lab.pressure) == 4.0
@@ -798,7 +756,7 @@ test "weak openings are in the building's order, and an open door excuses no oth
   var parts = lab_holding(30.0)
   parts.openings[0] = Opening { ..parts.openings[0], required: :forward, min_drop: 6.0 }
   with_server(() => {
-    shut = report_after("ann", create_b(parts))
+    shut = report_after("ann", create(1, "b", parts))
     expect shut.verdict is :failed and shut.weak == ["facade", "door"]
     opened = report_after("ann", change(2, "b", [:open("door")]))
     expect opened.verdict is :failed and opened.weak == ["facade"]
@@ -824,7 +782,7 @@ test "a leak passes with 99.9% of its min_drop" {
   }
 
   with_server(() => {
-    ended = report_after("ann", create_b(parts))
+    ended = report_after("ann", create(1, "b", parts))
     expect ended.solution?.rooms is some([store]) and store.pressure == -4.0
     if min_drop < 4.005 {
       expect ended.verdict is :passed and ended.weak == []
@@ -835,9 +793,12 @@ test "a leak passes with 99.9% of its min_drop" {
 }
 
 test "a study's case with a weak door fails, and the worst case still goes by the least rate" {
-  cases: List<ListedCase> = [setback(), case_of("propped", [:open("door")])]
+  cases: List<ListedCase> = [
+    case_of("setback", [exhaust_at(120.0)]),
+    case_of("propped", [:open("door")]),
+  ]
   with_server(() => {
-    text = send("ann", lines_of([create_b(lab_holding(10.0)), study(2, "b", cases)]))
+    text = send("ann", lines_of([create(1, "b", lab_holding(10.0)), study(2, "b", cases)]))
     expect digest(replies_in(text)) == [
       "1/3 as is: passed",
       "2/3 setback: failed, door weak",
@@ -851,8 +812,6 @@ test "a study's case with a weak door fails, and the worst case still goes by th
   })
 }
 
-fn exhaust_at(flow: FanFlow) -> Change { :put_fan(Fan { ..one_lab().fans[1], flow }) }
-
 fn solved_at(tolerance: Tolerance, scenario: Str) -> Solved {
   result_of(9, call("ann", [:solve(Solve { id: 9, scenario, tolerance })]))
 }
@@ -864,14 +823,8 @@ fn door_rate(solved: Solved) -> F64? {
 test "a case's weak door fails, though the pressures that it starts from are close enough" {
   var parts = lab_holding(2.5), tolerance: Tolerance = 5, slower = exhaust_at(112.0)
   parts.fans[1].flow = 116.0
-  door = parts.openings[1]
   match each("as it is", "turned", "nearly airtight") {
-    "turned" => parts.openings[1] = Opening {
-      ..door,
-      from: "lab",
-      to: "corridor",
-      required: :backward,
-    }
+    "turned" => parts.openings[1] = turned(parts.openings[1])
     "nearly airtight" => {
       parts.openings[1].coefficient = 0.01
       parts.fans[1].flow = 100.016
@@ -883,7 +836,7 @@ test "a case's weak door fails, though the pressures that it starts from are clo
 
   asked = Study { id: 2, scenario: "b", cases: [case_of("setback", [slower])], tolerance }
   with_server(() => {
-    expect digest(call("ann", [create_b(parts), :study(asked)]))[..3]
+    expect digest(call("ann", [create(1, "b", parts), :study(asked)]))[..3]
       == ["1/2 as is: passed", "2/2 setback: failed, door weak", "b at revision 1: failed"]
   })
 }
@@ -900,7 +853,7 @@ test "a weak door between sealed rooms fails, whichever is listed first" {
 
   if each(false, true) { parts.rooms.reverse() }
   with_server(() => {
-    _ = call("ann", [create_b(parts)])
+    _ = call("ann", [create(1, "b", parts)])
     ended = solved_at(1, "b").report.value
     expect ended.verdict is :failed and ended.weak == ["door"]
   })
@@ -910,7 +863,7 @@ test "a loose tolerance can get a sound door called weak, and a finer one settle
   var parts = lab_holding(2.5)
   parts.fans[1].flow = 116.0
   with_server(() => {
-    expect report_after("ann", create_b(parts)).verdict is :passed
+    expect report_after("ann", create(1, "b", parts)).verdict is :passed
     _ = call("ann", [fork(2, "f", "b", [exhaust_at(120.0)])])
 
     loose = solved_at(5, "f")
@@ -928,14 +881,14 @@ test "a door that's designed for exactly its min_drop passes" {
   linear.openings[1] = Opening { ..linear.openings[1], coefficient: 10.4, exponent: 1.0 }
   linear.fans[1].flow = 126.0
   with_server(() => {
-    ended = report_after("ann", create_b(linear))
+    ended = report_after("ann", create(1, "b", linear))
     expect ended.verdict is :passed
     expect ended.solution is some(found)
       and found.rooms.map(room => hundredths(room.pressure)) == [-2.6, -5.1]
 
-    expect report_after("bob", create_b(lab_holding(25.0))).verdict is :passed
-    expect report_after("cat", create_b(lab_holding(25.02))).verdict is :passed
-    short = report_after("dan", create_b(lab_holding(25.03)))
+    expect report_after("bob", create(1, "b", lab_holding(25.0))).verdict is :passed
+    expect report_after("cat", create(1, "b", lab_holding(25.02))).verdict is :passed
+    short = report_after("dan", create(1, "b", lab_holding(25.03)))
     expect short.verdict is :failed and short.weak == ["door"]
   })
 }
@@ -945,7 +898,7 @@ test "setting, altering or removing a min_drop leaves a solved fork's pressures 
   parts.fans[1].flow = 116.0
   min_drops: List<MinDrop?> = [2.5, 2.0, none]
   with_server(() => {
-    _ = call("ann", [create_b(parts), fork(2, "f", "b", [exhaust_at(115.1)])])
+    _ = call("ann", [create(1, "b", parts), fork(2, "f", "b", [exhaust_at(115.1)])])
     for scenario in ["f", "b"] { _ = solved_at(1, scenario) }
     before = solved_at(1, "f")
     found = before.report.value.solution else panic("it converged")
@@ -971,7 +924,7 @@ test "a min_drop is judged at the flow that a fan's curve gives" {
   var parts = lab_holding(min_drop)
   parts.fans[1] = Fan { ..parts.fans[1], flow: 175.0, stall_pressure: 100.0 }
   with_server(() => {
-    ended = report_after("ann", create_b(parts))
+    ended = report_after("ann", create(1, "b", parts))
     found = ended.solution else panic("it converged")
     expect found.rooms.map(room => hundredths(room.pressure)) == [-4.0, -20.0]
     expect found.flows.map(flow => hundredths(F64(flow.rate))) == [40.0, 40.0, 100.0, 140.0]
@@ -988,7 +941,8 @@ test "a case that shuts an open door judges its min_drop" {
   parts.openings[1].is_open = true
   parts.fans[1].flow = 110.0
   with_server(() => {
-    replies = call("ann", [create_b(parts), study(2, "b", [case_of("shut", [:close("door")])])])
+    replies =
+      call("ann", [create(1, "b", parts), study(2, "b", [case_of("shut", [:close("door")])])])
     expect digest(replies)[..3]
       == ["1/2 as is: passed", "2/2 shut: failed, door weak", "b at revision 1: failed"]
   })
@@ -999,7 +953,7 @@ test "the case in which a door is weak needn't be its worst" {
   worn_door = Opening { ..parts.openings[1], coefficient: 40.0 }
   worn = case_of("worn", [:put_opening(worn_door), exhaust_at(160.0)])
   with_server(() => {
-    expect digest(call("ann", [create_b(parts), study(2, "b", [worn])])) == [
+    expect digest(call("ann", [create(1, "b", parts), study(2, "b", [worn])])) == [
       "1/2 as is: passed",
       "2/2 worn: failed, door weak",
       "b at revision 1: failed",
@@ -1014,7 +968,7 @@ test "a case that seals a duct adds nothing to a door's worst" {
   parts.fans[1].to = "duct"
   parts.fans.push(Fan { name: "roof", from: "duct", to: "outside", flow: 150.0 })
   with_server(() => {
-    expect digest(call("ann", [create_b(parts), study(2, "b")])) == [
+    expect digest(call("ann", [create(1, "b", parts), study(2, "b")])) == [
       "1/5 as is: passed",
       "2/5 stop supply: passed",
       "3/5 stop exhaust: sealed, duct",
@@ -1029,7 +983,7 @@ test "a case that seals a duct adds nothing to a door's worst" {
 test "a change that alters nothing keeps a solution current only if it puts an opening" {
   same_door = Change.put_opening(one_lab().openings[1])
   with_server(() => {
-    _ = call("ann", [create_b(one_lab()), fork(2, "f", "b", [exhaust_at(120.0)])])
+    _ = call("ann", [create(1, "b", one_lab()), fork(2, "f", "b", [exhaust_at(120.0)])])
     for scenario in ["b", "f"] { _ = call("ann", [solve(3, scenario)]) }
 
     after_put = result_of(5, call("ann", [change(4, "f", [same_door]), solve(5, "f")]))
@@ -1047,7 +1001,7 @@ test "a change that alters nothing keeps a solution current only if it puts an o
 
 test "a study on a long line is answered like any other, while there's memory" {
   with_server(() => {
-    _ = call("ann", [create_b(one_lab())])
+    _ = call("ann", [create(1, "b", one_lab())])
     expect digest(replies_in(send("ann", json.encode(study(2, "b")).pad_end(2 << 20) + "\n")))
       == study_of_b
     expect replies_in(send("ann", json.encode(study(3, "missing")).pad_end(2 << 20) + "\n"))
@@ -1058,7 +1012,7 @@ test "a study on a long line is answered like any other, while there's memory" {
 test "a line may end in a carriage return too, and a last one with no ending is dropped" {
   with_server(() => {
     client = net.connect("127.0.0.1", 8090)
-    client.add(lines_of([create_b(one_lab())]))
+    client.add(lines_of([create(1, "b", one_lab())]))
     client.add(lines_of([describe(2, "b"), solve(3, "b")]).replace("\n", "\r\n"))
     client.add(json.encode(describe(4, "b")))
     Net.shutdown(client)

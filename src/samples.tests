@@ -1,7 +1,7 @@
 // Buildings, problems and cases that several modules' tests use.
 import json
 import random
-import ./building { Building, Description, Fan, Name, Opening }
+import ./building { Building, Description, Fan, FanFlow, MinDrop, Name, Opening }
 import ./cases { ListedCase }
 import ./changes { Change }
 import ./solve { Problem }
@@ -29,6 +29,44 @@ pub fn suite() -> Description {
       Fan { name: "exhaust", from: "lab", to: "outside", flow: 420.0 },
     ],
   }
+}
+
+// The exhaust takes 50 L/s more than the supply gives, and all of that comes in through the facade
+// and the door. So the corridor is at -5 Pa, the lab is at -30 Pa, and the door holds 25 Pa.
+pub fn one_lab() -> Description {
+  Description {
+    rooms: ["corridor", "lab"],
+    openings: [
+      Opening { name: "facade", from: "outside", to: "corridor", coefficient: 10.0, exponent: 1.0 },
+      Opening {
+        name: "door",
+        from: "corridor",
+        to: "lab",
+        coefficient: 10.0,
+        open_coefficient: 1000.0,
+        required: :forward,
+      },
+    ],
+    fans: [
+      Fan { name: "supply", from: "outside", to: "lab", flow: 100.0 },
+      Fan { name: "exhaust", from: "lab", to: "outside", flow: 150.0 },
+    ],
+  }
+}
+
+// `one_lab`, with this min_drop on its door.
+pub fn lab_holding(min_drop: MinDrop?) -> Description {
+  var parts = one_lab()
+  parts.openings[1].min_drop = min_drop
+  parts
+}
+
+// Sets the flow of `one_lab`'s exhaust.
+pub fn exhaust_at(flow: FanFlow) -> Change { :put_fan(Fan { ..one_lab().fans[1], flow }) }
+
+// Describes an opening that's required to run forward from its other side.
+pub fn turned(opening: Opening) -> Opening {
+  Opening { ..opening, from: opening.to, to: opening.from, required: :backward }
 }
 
 // A tangle of cracks, doors and fans of very different sizes. Every room has a path to the outside.
