@@ -9,60 +9,19 @@ import ./building { Description, Fan, MinDrop, Opening }
 import ./cases { ListedCase }
 import ./changes { Change }
 import ./model { draw_request, Model, without_message }
-import ./protocol {
-  Cancel, Create, Done, Edit, Fork, Goodbye, Refused, Reply, Request, Solve, Solved, Study, Target,
-}
+import ./protocol { Cancel, Done, Goodbye, Refused, Reply, Request, Solve, Solved, Study, Target }
 import ./report { Report }
 import ./samples { case_of, exhaust_at, lab_holding, one_lab, suite, turned }
 import ./solution { Tolerance }
+import ./scenes/client {
+  call, change, create, describe, digest, fork, hundredths, lines_of, next_reply, read_to_end,
+  replies_in, result_of, send, solve, study,
+}
 
 with scenarios
 
 fn with_server(scene: fn()) {
   scenarios.run(main, settings: ["--listen", "127.0.0.1:8090"], scene)
-}
-
-// Sends text on the named connection, which stays open, and returns what arrives until it has been
-// quiet for a second. One `write_bytes` stops at a gap of 100 ms, which a simulation can cause.
-fn send(connection: Str, text: Str) -> Text {
-  var received = copy write_bytes(connection, text, 1s).bytes()
-  loop {
-    more = write_bytes(connection, "", 1s)
-    if more.bytes().is_empty() { return received.utf8_lossy() }
-    received.extend(more.bytes())
-  }
-}
-
-fn lines_of(requests: [Request]) -> Text {
-  requests.map(request => json.encode(request) + "\n").join("")
-}
-
-fn replies_in(text: Str) -> List<Reply> {
-  text.lines().map(line => json.decode_strict<Reply>(line))
-}
-
-// Sends the requests all at once, and returns the replies.
-fn call(connection: Str, requests: [Request]) -> List<Reply> {
-  replies_in(send(connection, lines_of(requests)))
-}
-
-fn create(id: Int, scenario: Str, building: Description) -> Request {
-  :create(Create { id, scenario, building })
-}
-
-fn describe(id: Int, scenario: Str) -> Request { :describe(Target { id, scenario }) }
-fn solve(id: Int, scenario: Str) -> Request { :solve(Solve { id, scenario }) }
-
-fn fork(id: Int, scenario: Str, parent: Str, changes: List<Change>) -> Request {
-  :fork(Fork { id, scenario, parent, changes })
-}
-
-fn result_of(id: Int, replies: [Reply]) -> Solved {
-  for reply in replies {
-    if reply is :result(solved) and solved.id == id { return solved }
-  }
-
-  panic("call {id} has no result")
 }
 
 test "a scenario is described as it was created, and only to its own connection" {
@@ -336,17 +295,6 @@ fn client_that_is_behind() -> net.Conn {
   client
 }
 
-// Returns none once the server has closed the connection, and fails if it was reset.
-fn next_reply(client: net.Conn, edit lines: streams.LineReader) -> Reply? {
-  if client.next_line(edit lines) { json.decode_strict<Reply>(lines.line()) } else { none }
-}
-
-fn read_to_end(client: net.Conn) -> List<Reply> {
-  var lines = streams.LineReader.new(1 << 20), replies = List<Reply>()
-  while next_reply(client, edit lines) is some(reply) { replies.push(reply) }
-  replies
-}
-
 fn count_results(replies: [Reply]) -> Int { replies.count(reply => reply is :result(_)) }
 
 test "a solve can be canceled while earlier ones keep a slow client busy" {
@@ -423,42 +371,6 @@ test "a client may leave its replies unread for a minute, and then it's dropped"
     wait(30s)
     expect read_to_end(late) fails _
   })
-}
-
-fn study(id: Int, scenario: Str, cases: List<ListedCase>? = none) -> Request {
-  :study(Study { id, scenario, cases })
-}
-
-fn hundredths(value: F64) -> F64 { (value * 100.0).round() / 100.0 + 0.0 }
-
-// Has a line for each case, each ending and each worst rate. It leaves out each `ok`.
-fn digest(replies: [Reply]) -> List<Text> {
-  var lines = List<Text>()
-  for reply in replies {
-    match reply {
-      :ok(_) => {}
-      :case(ended) => {
-        case = ended.report.value
-        var line = "{case.number}/{case.total} {case.name}: {case.verdict.name}"
-        for name in case.reversed else [] { line += ", {name} reversed" }
-        for name in case.stagnant else [] { line += ", {name} stagnant" }
-        for name in case.weak else [] { line += ", {name} weak" }
-        for name in case.sealed_rooms else [] { line += ", {name}" }
-        lines.push(line)
-      }
-      :study(studied) => {
-        lines.push("{studied.scenario} at revision {studied.revision}: {studied.verdict.name}")
-        for each in studied.worst {
-          lines.push(
-            "{each.name} in {each.case}: {hundredths(F64(each.rate))} L/s, {hundredths(each.drop)} Pa"
-          )
-        }
-      }
-      else => lines.push(reply.line())
-    }
-  }
-
-  lines
 }
 
 const study_of_b: List<Text> = [
@@ -659,10 +571,6 @@ test "studies that always have a case to send hold up no request, solve or shutd
 
     expect lines.line().contains("shutting_down")
   })
-}
-
-fn change(id: Int, scenario: Str, changes: List<Change>) -> Request {
-  :change(Edit { id, scenario, changes })
 }
 
 test "a min_drop is accepted from 0.001 to 1000, and described only where it's set" {
