@@ -9,8 +9,9 @@ from pathlib import Path
 
 sys.dont_write_bytecode = True
 sys.path.append(str(Path(__file__).resolve().parent.parent / "test"))
-from queued_studies import heaviest, overload, studies_of_4000_laboratories
-from run import MAX_ROOMS, corridor, run, tower
+from buildings import MAX_ROOMS, corridor, heaviest, tower
+from harness import run
+from queued_studies import overload, studies_of_4000_laboratories
 
 buildings = {"corridor": corridor(300), "tower": tower(MAX_ROOMS // 50), "heaviest": heaviest()}
 

@@ -4,13 +4,13 @@
 Each one has to run or be refused with `full`, and the connection has to last.
 """
 import json
-import random
 import sys
 import time
 from concurrent.futures import ThreadPoolExecutor
 
 sys.dont_write_bytecode = True
-from run import MAX_LINKS, MAX_ROOMS, Client, corridor, fill, link, run, tower
+from buildings import corridor, heaviest, link, tower
+from harness import Client, fill, run
 
 
 def client_with(building):
@@ -67,20 +67,6 @@ def studies_of_4000_laboratories(pause=0.1):
             time.sleep(pause)
         assert "code" not in client.endings.get(calls[0], {})
         cancel_and_carry_on(client, calls)
-
-
-def heaviest():
-    """As much memory as a case can take: evenly tangled rooms, long names, and every door weak."""
-    rng = random.Random(2)
-    rooms = [f"room-{i}-".ljust(64, "x") for i in range(MAX_ROOMS)]
-    ends = [("outside", rooms[0])]
-    for _ in range(MAX_LINKS // MAX_ROOMS):
-        path = rng.sample(rooms, MAX_ROOMS)
-        ends += zip(path, path[1:])
-    doors = [link(f"door-{i}-".ljust(64, "x"), a, b, coefficient=rng.randint(1, 100),
-                  open_coefficient=1_000, required="forward", min_drop=1_000)
-             for i, (a, b) in enumerate(ends)]
-    return {"rooms": rooms, "openings": doors, "fans": [link("f", "outside", rooms[-1], flow=500)]}
 
 
 def overload(building, count, changes, is_nearly_full, seconds):

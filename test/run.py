@@ -2,118 +2,17 @@
 """Drives the built server as an engineer's tool would, at the largest sizes that it allows.
 
 It checks every result from the README's definitions, with none of the server's code.
-PROGRAM is the server's path, and PORT is a free port.
 """
 import json
-import os
-import random
 import socket
-import subprocess
+import sys
 import time
-from collections import defaultdict
 from concurrent.futures import ThreadPoolExecutor
-from decimal import Decimal
 
-PORT = int(os.environ["PORT"])
-MAX_ROOMS, MAX_LINKS, MAX_SCENARIOS, MAX_LINE = 5_000, 20_000, 10_000, 16 << 20
-
-
-class Client:
-    def __init__(self):
-        self.socket = socket.create_connection(("127.0.0.1", PORT), timeout=120)
-        self.lines = self.socket.makefile("rb")
-        self.last_id = 0
-        self.endings = {}
-        self.cases = defaultdict(list)
-        self.bytes_read = 0
-
-    def send(self, op, **fields):
-        self.last_id += 1
-        self.socket.sendall(json.dumps({"id": self.last_id, "op": op, **fields}).encode() + b"\n")
-        return self.last_id
-
-    def read(self):
-        line = self.lines.readline()
-        self.bytes_read += len(line)
-        return json.loads(line, parse_float=Decimal)
-
-    def keep_next_reply(self):
-        reply = self.read()
-        if reply["type"] == "case":
-            self.cases[reply["id"]].append(reply)
-        elif reply["type"] != "progress":
-            self.endings[reply["id"]] = reply
-
-    def case(self, call, number):
-        while len(self.cases[call]) < number:
-            assert call not in self.endings, self.endings[call]
-            self.keep_next_reply()
-        return self.cases[call][number - 1]
-
-    def ending(self, call):
-        while call not in self.endings:
-            self.keep_next_reply()
-        return self.endings.pop(call)
-
-    def call(self, op, **fields):
-        reply = self.ending(self.send(op, **fields))
-        assert reply["type"] != "error", reply
-        return reply
-
-
-def link(name, start, end, **fields):
-    return {"name": name, "from": start, "to": end, **fields}
-
-
-def tower(floors):
-    """Each floor has a corridor and 49 laboratories. Names are as long as they can be."""
-    def room(floor, i):
-        return f"room-{floor}-{i}-".ljust(64, "x")
-
-    rooms, openings, fans = [], [], []
-    for floor in range(floors):
-        corridor = room(floor, 0)
-        rooms.append(corridor)
-        fans.append(link(f"supply-{floor}", "outside", corridor, flow=49 * 60))
-        openings.append(link(f"lobby-{floor}", corridor, "outside", coefficient=300))
-        for i in range(1, 50):
-            lab = room(floor, i)
-            rooms.append(lab)
-            fans.append(link(f"exhaust-{floor}-{i}", lab, "outside", flow=60, stall_pressure=400))
-            openings.append(link(f"door-{floor}-{i}", corridor, lab, coefficient=15,
-                                 open_coefficient=1500, required="forward"))
-            for side, other in ("wall", room(floor, i - 1)), ("slab", room(floor - 1, i)):
-                end = other if floor > 0 else "outside"
-                openings.append(link(f"{side}-{floor}-{i}", lab, end, coefficient=1, exponent=0.65))
-    for i in range(floors * 200 - len(openings) - len(fans)):
-        openings.append(link(f"crack-{i}", rooms[i], "outside", coefficient=0.001))
-    return {"rooms": rooms, "openings": openings, "fans": fans}
-
-
-def tangle():
-    """Rooms that are joined at random, which is the most work for the solver."""
-    rng = random.Random(1)
-    rooms = [f"room-{i}" for i in range(MAX_ROOMS)]
-    ends = list(zip(["outside"] + rooms, rooms))
-    ends += [rng.sample(rooms, 2) for _ in range(MAX_LINKS - MAX_ROOMS - 1)]
-    return {
-        "rooms": rooms,
-        "openings": [link(f"gap-{i}", a, b, coefficient=rng.uniform(1, 100), required="forward")
-                     for i, (a, b) in enumerate(ends)],
-        "fans": [link("fan", "outside", rooms[-1], flow=500)],
-    }
-
-
-def corridor(labs):
-    rooms, fans = ["corridor"], []
-    openings = [link("facade", "outside", "corridor", coefficient=10, exponent=1)]
-    for i in range(labs):
-        rooms.append(lab := f"lab-{i}")
-        openings.append(link(f"door-{i}", "corridor", lab, coefficient=10, open_coefficient=1000,
-                             required="forward"))
-        fans += [link(f"supply-{i}", "outside", lab, flow=100),
-                 link(f"exhaust-{i}", lab, "outside", flow=150)]
-    return {"rooms": rooms, "openings": openings, "fans": fans}
+sys.dont_write_bytecode = True
+import harness
+from buildings import MAX_ROOMS, corridor, link, tangle, tower
+from harness import MAX_LINE, MAX_SCENARIOS, Client, fill, run
 
 
 def check(result, building):
@@ -337,22 +236,12 @@ def a_shutdown_during_a_solve():
     clients[1].socket.shutdown(socket.SHUT_WR)
     for client in clients:
         assert client.read()["type"] == "progress"
-    server.terminate()
-    assert server.wait(10) == 0
+    harness.server.terminate()
+    assert harness.server.wait(10) == 0
     for client in clients:
         while (reply := client.read())["type"] == "progress":
             pass
         assert reply == {"type": "goodbye", "reason": "shutting_down"}
-
-
-def fill(client, op, **fields):
-    """Makes scenarios until the server refuses for lack of memory, and returns how many."""
-    for count in range(MAX_SCENARIOS):
-        reply = client.ending(client.send(op, scenario=f"{count}", **fields))
-        if reply["type"] == "error":
-            break
-    assert (reply["code"], reply["message"]) == ("full", "the server is short of memory")
-    return count
 
 
 def a_server_short_of_memory_refuses_to_grow_and_keeps_what_it_has():
@@ -404,21 +293,6 @@ def studies_of_the_largest_building_carry_on_when_memory_fills():
     cases = [{"name": f"{i}", "changes": [{"stop": f"supply-{i}"}]} for i in range(2)]
     calls = [client.send("study", scenario="base", cases=cases) for _ in range(8)]
     assert [client.ending(call)["type"] for call in calls] == ["study"] * 8
-
-
-def run(cases, **settings):
-    global server
-    server = subprocess.Popen([os.environ["PROGRAM"], "--listen", f"127.0.0.1:{PORT}"],
-                              stdout=subprocess.PIPE, env={**os.environ, **settings})
-    try:
-        assert server.stdout.readline().startswith(b"listening on")
-        for case in cases:
-            began = time.monotonic()
-            case()
-            print(f"{case.__name__}: {time.monotonic() - began:.1f} s", flush=True)
-    finally:
-        server.kill()
-        server.wait()
 
 
 if __name__ == "__main__":
