@@ -36,7 +36,7 @@ pub shared port Jobs = Board {
   next_news,
   has_news,
   has_news_of,
-  memory_set_aside,
+  bytes_set_aside,
   notify,
 }
 
@@ -98,30 +98,25 @@ pub fn Board.post(edit self, ticket: Ticket, take news: News) {
 
 // No job starts while there's news to send, so results don't pile up for a client that isn't
 // reading. Cases don't count, since a study has only one here at a time, and may always have one.
-pub fn Board.next_job(edit self, room: Int) -> Job? {
-  // It's the first job that there's room for, and the others stay in line.
+pub fn Board.next_job(edit self, bytes_left: Int) -> Job? {
+  // It's the first job that there's memory for, and the others stay in line.
   claim if result is some(job) {
     line = old @waiting
-    line.find_where(each => (old self).can_start(each, room)) is some(at)
+    set_aside = (old self).bytes_set_aside()
+    line.find_where(each => memory.can_start(each, set_aside, bytes_left)) is some(at)
       and identical(job, line[at])
       and identical(@waiting, line[..at] + line[at + 1..])
   }
 
   if @news.any(item => item.1 is not :case(_)) { return none }
-  job = @waiting.remove(try @waiting.find_where(each => @can_start(each, room)))
+  set_aside = @bytes_set_aside()
+  at = try @waiting.find_where(each => memory.can_start(each, set_aside, bytes_left))
+  job = @waiting.remove(at)
   if job.kind is :study(_) {
-    @set_aside[job.ticket] = memory.for_study(job.problem.building)
+    @set_aside[job.ticket] = memory.bytes_to_study(job.problem.building)
   }
 
   job
-}
-
-// There's always memory for one study. Another has to leave as much again, so that its start
-// doesn't get the next request refused.
-fn Board.can_start(self, job: Job, room: Int) -> Bool {
-  job.kind is :solve
-    or @set_aside.is_empty()
-    or @memory_set_aside() + 2 * memory.for_study(job.problem.building) <= room
 }
 
 pub fn Board.next_news(edit self) -> (Ticket, News)? {
@@ -135,14 +130,14 @@ pub fn Board.next_news(edit self) -> (Ticket, News)? {
 pub fn Board.is_wanted(self, ticket: Ticket) -> Bool { @wanted.has(ticket) }
 pub fn Board.has_news(self) -> Bool { not @news.is_empty() }
 pub fn Board.has_news_of(self, ticket: Ticket) -> Bool { @news.any(item => item.0 == ticket) }
-pub fn Board.memory_set_aside(self) -> Int { @set_aside.values().sum() }
+pub fn Board.bytes_set_aside(self) -> Int { @set_aside.values().sum() }
 pub fn Board.notify(self) -> tasks.Notify { @changed }
 
 // Works on the jobs that are submitted, until it's canceled.
 pub fn work() {
   tasks.workers(
     max_tasks: max_running,
-    () => Jobs.notify().wait_for_item(() => Jobs.next_job(memory.room_for_studies())),
+    () => Jobs.notify().wait_for_item(() => Jobs.next_job(memory.bytes_left_for_jobs())),
     job => tasks.isolated(() => run(job)) catch stop {
       Jobs.post(job.ticket, :stopped("{stop.reason}"))
     },

@@ -62,30 +62,30 @@ test "a solve doesn't wait for studies to end, though their reader is slow" {
   )
 }
 
-fn started(room: Int) -> List<Ticket> {
+fn started(bytes_left: Int) -> List<Ticket> {
   var tickets = List<Ticket>()
-  while Jobs.next_job(room) is some(job) { tickets.push(job.ticket) }
+  while Jobs.next_job(bytes_left) is some(job) { tickets.push(job.ticket) }
   tickets
 }
 
 test "without memory for more, studies run one at a time, and a solve doesn't wait for them" {
   for ticket in 1..=3 { submit(Ticket(ticket), :study(:defaults)) }
   submit(4, :solve)
-  expect started(room: 0) == [1, 4]
+  expect started(bytes_left: 0) == [1, 4]
 
   Jobs.cancel(1)
-  expect started(room: 0) == [2]
+  expect started(bytes_left: 0) == [2]
 
   Jobs.post(2, :studied(Summary()))
   _ = Jobs.next_news()
-  expect Jobs.memory_set_aside() == 0
-  expect started(room: 0) == [3]
+  expect Jobs.bytes_set_aside() == 0
+  expect started(bytes_left: 0) == [3]
 }
 
-test "a study starts beside others only if that leaves as much room again" {
-  each_study = memory.for_study(Building(suite()))
+test "a study starts beside others only if that leaves as much memory again" {
+  each_study = memory.bytes_to_study(Building(suite()))
   for ticket in 1..=3 { submit(Ticket(ticket), :study(:defaults)) }
   expect started(3 * each_study - 1) == [1]
   expect started(3 * each_study) == [2]
-  expect Jobs.memory_set_aside() == 2 * each_study
+  expect Jobs.bytes_set_aside() == 2 * each_study
 }

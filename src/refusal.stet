@@ -4,7 +4,7 @@ pub type Refusal =
   | not_found(Text)  // It names something that doesn't exist.
   | exists(Text)     // It would create something whose name is taken.
   | too_large(Text)  // It's over a limit on size.
-  | full(Text)       // The connection or the server has no room for more.
+  | full(Text)       // The connection or the server can't hold any more.
   | busy(Text)       // The connection has too many unfinished jobs.
   | canceled(Text)   // The client canceled a job.
   | stopped(Text)    // A job began, but ran out of memory or met a bug.

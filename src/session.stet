@@ -80,13 +80,10 @@ pub fn Session.respond(edit self, id: CallId, take request: Request) -> List<Rep
   }
 
   claim if succeeds and old request is :cancel(_) { Jobs.cancel called }
-  claim never uses Jobs except [Jobs.submit, Jobs.cancel, Jobs.memory_set_aside]
+  claim never uses Jobs except [Jobs.submit, Jobs.cancel, Jobs.bytes_set_aside]
 
   if @ticket_of(id) is not none { fail Refusal.exists("an unfinished solve has the id {id}") }
-  if request is :create(_) | :fork(_) | :change(_) | :solve(_) | :study(_)
-      and not memory.can_grow(Jobs.memory_set_aside()) {
-    fail memory.shortage
-  }
+  memory.check_request(request)
 
   match take request {
     :create(call) => {

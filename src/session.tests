@@ -11,7 +11,7 @@ import ./summary { Worst }
 
 with Jobs = Board()
 
-const ample_room = 1 << 30
+const ample_bytes = 1 << 30
 
 fn with_base() -> Session {
   var session = Session()
@@ -25,7 +25,7 @@ fn Session.ask_to_solve(edit self, id: CallId) {
 }
 
 fn Session.run_next_job(edit self) -> Solved {
-  job = Jobs.next_job(ample_room) else panic("there's no job")
+  job = Jobs.next_job(ample_bytes) else panic("there's no job")
   outcome = solve.solve(job.problem, (_, _) => {}) else panic("it wasn't canceled")
   :result(solved) = @hear(job.ticket, :finished(outcome)) else panic("there's no result")
   solved
@@ -69,7 +69,7 @@ test "a study takes one place among the unfinished jobs" {
 test "a solve that's stopped ends with an error" {
   var session = with_base()
   session.ask_to_solve(1)
-  job = Jobs.next_job(ample_room) else panic("there's no job")
+  job = Jobs.next_job(ample_bytes) else panic("there's no job")
   expect session.hear(job.ticket, :stopped("memory"))
     is :error(Refused { id: 1, code: "stopped", .. })
   expect not session.has_unfinished_jobs()
@@ -78,7 +78,7 @@ test "a solve that's stopped ends with an error" {
 test "a canceled solve is never heard from again, even if its id is used for another" {
   var session = with_base()
   session.ask_to_solve(1)
-  job = Jobs.next_job(ample_room) else panic("there's no job")
+  job = Jobs.next_job(ample_bytes) else panic("there's no job")
   Jobs.post(job.ticket, :progress(0, 310.0))
   expect session.respond(2, :cancel(Cancel { id: 2, solve: 1 }))
     is [:error(Refused { id: 1, code: "canceled", .. }), :ok(Done { id: 2, .. })]
@@ -93,9 +93,9 @@ test "a canceled solve is never heard from again, even if its id is used for ano
 test "no solve starts while news is waiting to be sent" {
   var session = with_base()
   for id in [1, 2] { session.ask_to_solve(id) }
-  job = Jobs.next_job(ample_room) else panic("there's no job")
+  job = Jobs.next_job(ample_bytes) else panic("there's no job")
   Jobs.post(job.ticket, :progress(0, 310.0))
-  expect Jobs.next_job(ample_room) is none
+  expect Jobs.next_job(ample_bytes) is none
 
   _ = Jobs.next_news()
   expect session.run_next_job().id == 2
@@ -128,7 +128,7 @@ fn work_on(job: Job, edit news: List<News>) -> News? {
 // Begins a job, has one post its next news, or hears some. A job posts even after it's canceled.
 fn Session.advance(edit self, edit plain: Model, edit begun: List<Begun>, edit rng: random.Rng) {
   match rng.below(3) {
-    0 => if Jobs.next_job(ample_room) is some(job) { begun.push(begin(job)) }
+    0 => if Jobs.next_job(ample_bytes) is some(job) { begun.push(begin(job)) }
     1 => if not begun.is_empty() {
       edit job = begun[rng.below(begun.size)]
       Jobs.post(job.ticket, job.news.remove(0))
@@ -165,7 +165,7 @@ type Airflow = of_solve(Solution?) | of_study(List<Worst>)
 // Carries out a request, with all of its job if it has one, and returns the pressures and flows.
 fn Session.airflow_after(edit self, id: CallId, request: Request) -> Airflow? {
   _ = @respond(id, request) catch _ { return none }
-  job = begin(try Jobs.next_job(ample_room))
+  job = begin(try Jobs.next_job(ample_bytes))
   match @hear(job.ticket, try job.news.last()) {
     :result(solved) => :of_solve(solved.report.value.solution)
     :study(studied) => :of_study(studied.worst)

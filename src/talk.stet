@@ -8,7 +8,6 @@ import ./protocol { Goodbye, Reply }
 import ./session { Session }
 
 const max_line_size = 16 << 20  // The largest building takes about half of this.
-const long_line_size = 1 << 20
 const max_read_ahead = 2 * max_line_size
 const max_memory = 1 << 30  // Buildings and lists of cases are frozen, so they don't count.
 
@@ -54,22 +53,13 @@ fn converse(edit connection: listener.Connection) {
     // The client may be speaking some other protocol, so its later lines mustn't be run.
     id = protocol.id_of(line) else return send(edit connection, goodbye("not_a_request"))
     replies = {
-      check_room_to_parse(line)
+      memory.check_line(line)
       session.respond(id, protocol.parse(line))
     } catch e {
       [protocol.refused(id, e)]
     }
 
     for reply in replies { send(edit connection, reply) }
-  }
-}
-
-// Parsing a study can take twice its size, so a long one that couldn't be kept is refused unparsed.
-fn check_room_to_parse(line: [u8]) {
-  if line.size > long_line_size
-      and not memory.can_grow(Jobs.memory_set_aside(), line.size)
-      and protocol.is_study(line) {
-    fail memory.shortage
   }
 }
 

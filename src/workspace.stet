@@ -237,13 +237,13 @@ fn Workspace.put_version(
   proved require if solved is some(kept) { kept.revision <= @last_revision + 1 }
 
   version = Scenario { building, revision: @next_revision(), parent, solved }
-  @check_has_room(name, version)
+  @check_fits(name, version)
   @last_revision += 1
   @scenarios[name] = version
   @last_revision
 }
 
-fn Workspace.check_has_room(self, name: Name, version: Scenario) {
+fn Workspace.check_fits(self, name: Name, version: Scenario) {
   var scenarios = 1, parts = version.part_count()
   for other, scenario in @scenarios {
     if other == name { continue }

@@ -104,7 +104,7 @@ test "a full workspace refuses to grow, until something is released" {
   _ = workspace.fork("extra", "0", [])
 }
 
-test "the rooms of an old solution take up room until it's replaced" {
+test "the rooms of an old solution count toward the limit until it's replaced" {
   var workspace = Workspace()
   rooms = List<Name>.filled_by(4_000, i => "room-{i}")
   revision = workspace.create("0", Building(Description { rooms }))
