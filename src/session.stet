@@ -38,10 +38,7 @@ pub fn Session.new() -> Session { Session {} }
 
 pub fn Session.has_scenarios(self) -> Bool { not @workspace.scenarios.is_empty() }
 pub fn Session.has_unfinished_jobs(self) -> Bool { not @unfinished.is_empty() }
-
-pub fn Session.has_finished_solving(self) -> Bool {
-  @last_ticket > 0 and not @has_unfinished_jobs()
-}
+pub fn Session.has_ever_had_a_job(self) -> Bool { @last_ticket > 0 }
 
 // Returns the replies that can be sent at once.
 pub fn Session.respond(edit self, id: CallId, take request: Request) -> List<Reply> fails Refusal {

@@ -2,20 +2,18 @@
 import net
 import tasks
 import server/listener
+import ./idle
 import ./jobs { Board, Jobs }
 import ./memory
-import ./protocol { Goodbye, Reply }
+import ./protocol { CallId, Goodbye, Reply }
 import ./session { Session }
 
 const max_line_size = 16 << 20  // The largest building takes about half of this.
 const max_read_ahead = 2 * max_line_size
 const max_memory = 1 << 30  // Buildings and lists of cases are frozen, so they don't count.
 
-// Scenarios end with their connection, so one that holds any may be silent for a working day.
-const idle_timeout_with_scenarios = 8h
-
 pub const options: listener.Options = listener.Options {
-  read_timeout: 60s,
+  read_timeout: idle.timeout_within_a_line,
   shutdown_timeout: 4s,
   files_per_connection: 0,
   memory_per_connection: 16 << 20,
@@ -37,14 +35,8 @@ fn converse(edit connection: listener.Connection) {
   var session = Session()
   loop {
     send_next_news(edit connection, edit session)
-    connection.idle_timeout = idle_timeout_for(session)
     connection.mark_idle()  // A shutdown doesn't wait for a connection that is between replies.
-    if session.has_finished_solving() { wait_for_input(edit connection) }
-    input = connection.read_line_or(
-      max_line_size,
-      Jobs.notify(),
-      () => Jobs.has_news(),
-    ) catch :closed {
+    input = idle.wait_for_line(edit connection, session, max_line_size) catch :closed {
       return finish_jobs(edit connection, edit session)
     }
 
@@ -52,30 +44,14 @@ fn converse(edit connection: listener.Connection) {
 
     // The client may be speaking some other protocol, so its later lines mustn't be run.
     id = protocol.id_of(line) else return send(edit connection, goodbye("not_a_request"))
-    replies = {
-      memory.check_line(line)
-      session.respond(id, protocol.parse(line))
-    } catch e {
-      [protocol.refused(id, e)]
-    }
-
+    replies = answer(edit session, id, line) catch e { [protocol.refused(id, e)] }
     for reply in replies { send(edit connection, reply) }
   }
 }
 
-// A read counts silence from the client's last input, which may be long before a job's last reply.
-// This counts it from now. It isn't for a new client, which a full listener couldn't then evict.
-fn wait_for_input(edit connection: listener.Connection) {
-  timeout = connection.idle_timeout
-  if connection.wait_for_input_or(Jobs.notify(), timeout, () => false) is :timed_out {
-    fail listener.EndReason.idle
-  }
-}
-
-// A study of the largest building can take days.
-fn idle_timeout_for(session: Session) -> Duration {
-  if session.has_unfinished_jobs() { return forever }
-  if session.has_scenarios() { idle_timeout_with_scenarios } else { options.idle_timeout }
+fn answer(edit session: Session, id: CallId, line: [u8]) -> List<Reply> {
+  memory.check_line(line)
+  session.respond(id, protocol.parse(line))
 }
 
 // Requests and replies can both be megabytes long, so if this didn't read as it sent, a client that
