@@ -88,6 +88,17 @@ pub fn Building.new(take parts: Description) -> Building fails Refusal {
   Building { parts: Frozen.of(parts) }
 }
 
+// This is true of two buildings that are exactly the same, too.
+pub fn Building.is_same_but_for_min_drops(self, other: Building) -> Bool {
+  (ours, theirs) = (@parts.value, other.parts.value)
+  ours.rooms == theirs.rooms
+    and ours.fans == theirs.fans
+    and ours.openings.size == theirs.openings.size
+    and every i, opening in ours.openings {
+      opening == Opening { ..theirs.openings[i], min_drop: opening.min_drop }
+    }
+}
+
 fn check_link(edit links: Set<Text>, places: Set<Text>, name: Str, from: Str, to: Str) {
   if not links.add(name) {
     fail Refusal.invalid("two openings or fans are named {name}")

@@ -32,19 +32,6 @@ pub fn applied(original: Building, changes: [Change]) -> Building fails Refusal 
   Building(parts)
 }
 
-// Returns true if the changes, which made `after` from `before`, put openings that are new in
-// nothing but their min_drop.
-pub fn sets_only_min_drops(changes: [Change], before: Building, after: Building) -> Bool {
-  (was, now) = (before.parts.value, after.parts.value)
-  changes.any(change => change is :put_opening(_))
-    and now.rooms == was.rooms
-    and now.fans == was.fans
-    and now.openings.size == was.openings.size
-    and every i, opening in now.openings {
-      opening == Opening { ..was.openings[i], min_drop: opening.min_drop }
-    }
-}
-
 fn apply(edit parts: Description, change: Change) {
   match change {
     :open(name) => parts.openings[door_index(parts, name)].is_open = true

@@ -1,6 +1,6 @@
 // The scenarios of one connection, by their handles.
 import ./building { Building, Description, Name }
-import ./changes { applied, Change, sets_only_min_drops }
+import ./changes { applied, Change }
 import ./refusal { Refusal }
 import ./solution { Room }
 
@@ -11,7 +11,8 @@ const max_parts = 2_000_000  // Rooms, openings and fans, in all the scenarios t
 pub data Scenario { building: Building, revision: Int, parent: Name?, solved: LastSolution? }
 
 // The pressures that a solve converged on. They're only ever used as a place to start the next.
-// `revision` is the one that was solved, or a later one that has only set min_drops since.
+// `revision` is the latest that they were kept for, and they're current while that's the
+// scenario's.
 pub data LastSolution { revision: Int, rooms: Frozen<List<Room>> }
 
 // Where a solve starts, and which scenario that came from.
@@ -97,7 +98,7 @@ pub spec fn is_changed(name: Name, changes: [Change], before: Workspace, after: 
     and now.parent == was.parent
     and if was.solved is some(solved)
         and solved.revision == was.revision
-        and sets_only_min_drops(changes, was.building, now.building) {
+        and keeps_solution_current(changes, was.building, now.building) {
           identical(now.solved, some(LastSolution { ..solved, revision: now.revision }))
         } else {
           identical(now.solved, was.solved)
@@ -155,18 +156,22 @@ pub fn Workspace.change(edit self, name: Name, changes: [Change]) -> Int fails R
     is_changed(name, changes, old self, self) and @scenarios[name].revision == result
   }
 
-  scenario = @get(name)
-  building = applied(scenario.building, changes)
-
-  // A min_drop moves no air, so a solution that was up to date still is.
-  var solved = copy scenario.solved
-  if edit solved is some(kept)
-      and kept.revision == scenario.revision
-      and sets_only_min_drops(changes, scenario.building, building) {
-    kept.revision = @next_revision()
+  was = copy @get(name)
+  building = applied(was.building, changes)
+  revision = @put_version(name, building, was.parent, was.solved)
+  if was.current_pressures() is some(rooms)
+      and keeps_solution_current(changes, was.building, building) {
+    @keep_solution(name, LastSolution { revision, rooms })
   }
 
-  @put_version(name, building, scenario.parent, solved)
+  revision
+}
+
+// Setting a min_drop mustn't move any air, but a solve that started from a parent's pressures could
+// end elsewhere within the tolerance. So the scenario keeps starting from its own. Only putting an
+// opening can set a min_drop, so no other change needs this, even one that alters nothing.
+fn keeps_solution_current(changes: [Change], before: Building, after: Building) -> Bool {
+  changes.any(change => change is :put_opening(_)) and after.is_same_but_for_min_drops(before)
 }
 
 // The scenario's forks stay, and its parent becomes theirs.
@@ -186,12 +191,11 @@ pub fn Workspace.release(edit self, name: Name) fails Refusal {
   }
 }
 
-// Prefers the scenario's own solution if it's up to date, then that of its nearest ancestor that
+// Prefers the scenario's own solution if it's current, then that of its nearest ancestor that
 // has one, and then its own from before a change.
 pub fn Workspace.start_for(self, name: Name) -> Start? fails Refusal {
   scenario = @get(name)
-  own = scenario.solved.map(solved => Start { scenario: name, rooms: solved.rooms })
-  if scenario.solved?.revision == scenario.revision { return own }
+  if scenario.current_pressures() is some(rooms) { return Start { scenario: name, rooms } }
 
   var next = scenario.parent
   while next is some(ancestor) {
@@ -202,7 +206,7 @@ pub fn Workspace.start_for(self, name: Name) -> Start? fails Refusal {
     next = @scenarios[ancestor].parent
   }
 
-  own
+  scenario.solved.map(solved => Start { scenario: name, rooms: solved.rooms })
 }
 
 // Does nothing if the scenario was changed or released while it was being solved.
@@ -225,8 +229,6 @@ fn Workspace.check_is_unused(self, name: Name) {
   }
 }
 
-fn Workspace.next_revision(self) -> Int { @last_revision + 1 }
-
 fn Workspace.put_version(
   edit self,
   name: Name,
@@ -234,13 +236,14 @@ fn Workspace.put_version(
   parent: Name?,
   solved: LastSolution?,
 ) -> Int {
-  proved require if solved is some(kept) { kept.revision <= @last_revision + 1 }
+  proved require if solved is some(kept) { kept.revision <= @last_revision }
 
-  version = Scenario { building, revision: @next_revision(), parent, solved }
+  revision = @last_revision + 1
+  version = Scenario { building, revision, parent, solved }
   @check_fits(name, version)
-  @last_revision += 1
+  @last_revision = revision
   @scenarios[name] = version
-  @last_revision
+  revision
 }
 
 fn Workspace.check_fits(self, name: Name, version: Scenario) {
@@ -254,6 +257,12 @@ fn Workspace.check_fits(self, name: Name, version: Scenario) {
   if scenarios > max_scenarios or parts > max_parts {
     fail Refusal.full("a connection has at most {max_scenarios} scenarios and {max_parts} parts")
   }
+}
+
+// Returns none if it has no solution, or only an old one.
+fn Scenario.current_pressures(self) -> Frozen<List<Room>>? {
+  solved = try @solved
+  if solved.revision == @revision { solved.rooms } else { none }
 }
 
 // An old solution may still hold rooms that the building has lost.

@@ -60,7 +60,7 @@ test "after a change, a parent's solution comes before the scenario's own old on
   expect workspace.source_for("outage") == "base"
 }
 
-test "a solution stays up to date only through a change that sets min_drops and nothing else" {
+test "a solution stays current only through a put that alters nothing but min_drops" {
   door = Opening { ..suite().openings[0], min_drop: 2.5 }
   (set, wider) =
     (Change.put_opening(door), Change.put_opening(Opening { ..door, coefficient: 21.0 }))
