@@ -19,6 +19,14 @@ pub type MinDrop = F64 where 0.001 <= it <= 1_000.0, "must be 0.001 to 1000"
 // Forward is from an opening's `from` to its `to`.
 pub type Direction = forward | backward
 
+// Takes a rate or a drop that's measured forward, and measures it in this direction instead.
+pub fn Direction.measure<T: Addable>(self, amount: T) -> T {
+  match self {
+    :forward => amount
+    :backward => 0 - amount  // Negating a drop of 0 would have it sent as -0.
+  }
+}
+
 // A leak, or a door if it has an `open_coefficient`.
 pub data Opening {
   name: Name,

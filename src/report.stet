@@ -2,7 +2,7 @@
 import json { Json }
 import ./building { Building, Name, Opening }
 import ./law
-import ./solution { Flow, LitersPerSecond, Solution, Tolerance }
+import ./solution { covers, Flow, Solution, Tolerance }
 
 // An opening has to hold this much of its min_drop, so one that's designed for just that passes.
 const min_drop_share = 0.999
@@ -111,6 +111,8 @@ pub fn sealed(take rooms: List<Name>, imbalance: F64) -> Report {
 }
 
 pub fn judge(building: Building, take solution: Solution, imbalance: F64) -> Report {
+  proved require covers(solution, building)
+
   claim identical(result.solution, some(old solution)) and identical(result.imbalance, imbalance)
   claim result.reversed == running_the_wrong_way(old solution)
   claim result.stagnant == standing_still(old solution)
@@ -137,20 +139,28 @@ pub fn judge(building: Building, take solution: Solution, imbalance: F64) -> Rep
 }
 
 fn weak_openings(building: Building, solution: Solution, imbalance: F64) -> List<Name> {
+  // The flows begin with those of the building's openings, in the same order.
+  proved require covers(solution, building)
+
   var weak = List<Name>()
   for i, opening in building.parts.openings {
-    if is_weak(opening, solution.flows[i].rate, imbalance) { weak.push(opening.name) }
+    if is_weak(opening, solution.flows[i], imbalance) { weak.push(opening.name) }
   }
 
   weak
 }
 
 // This goes by the rate, since that's off by at most the imbalance. A pressure has no such limit.
-fn is_weak(opening: Opening, rate: LitersPerSecond, imbalance: F64) -> Bool {
+fn is_weak(opening: Opening, flow: Flow, imbalance: F64) -> Bool {
+  claim result == falls_short(opening, flow, imbalance)
+
   min_drop = opening.min_drop else return false
-  required_rate = if opening.required == :backward { -F64(rate) } else { F64(rate) }
+  if opening.is_open { return false }  // An open door is excused from its min_drop.
+
+  required = opening.required else panic("a min_drop has a required direction")
   needed = law.of_opening(opening).flow(min_drop_share * min_drop)
-  not (opening.is_open or required_rate - imbalance >= needed)
+  is_enough = required.measure(F64(flow.rate)) - imbalance >= needed
+  not is_enough
 }
 
 fn names_of(solution: Solution, course: Course) -> List<Name> {
@@ -170,6 +180,6 @@ fn course_of(flow: Flow, tolerance: Tolerance) -> Course {
     == (flow.required is not none and -tolerance <= flow.rate <= tolerance)
 
   required = flow.required else return :allowed
-  if -tolerance <= flow.rate <= tolerance { return :stagnant }
-  if (flow.rate > 0) == (required is :forward) { :allowed } else { :reversed }
+  rate = required.measure(flow.rate)
+  if rate > tolerance { :allowed } else if rate < -tolerance { :reversed } else { :stagnant }
 }

@@ -11,7 +11,7 @@ pub fn judged(rate: F64, required: Direction?, drop: F64 = 0.0) -> Report {
     ],
   })
 
-  found = Solution.check(building, [-drop], [rate, rate], 0.5) else panic("it balances")
+  found = Solution.check(building, [0.0 - drop], [rate, rate], 0.5) else panic("it balances")
   judge(building, found, imbalance: 0.0)
 }
 

@@ -96,12 +96,10 @@ fn keep_worst(edit worst: Map<Name, Worst>, case: Text, found: Solution) {
 
   pressures = found.pressures()
   for flow in found.flows {
-    (rate, drop) = match flow.required else continue {
-      :forward => (flow.rate, pressures[flow.from] - pressures[flow.to])
-      :backward => (-flow.rate, pressures[flow.to] - pressures[flow.from])
-    }
-
+    required = flow.required else continue
+    rate = required.measure(flow.rate)
     if worst.get(flow.name) is some(earlier) and earlier.rate <= rate { continue }
+    drop = required.measure(pressures[flow.from] - pressures[flow.to])
     worst[flow.name] = Worst { name: flow.name, case, rate, drop }
   }
 }

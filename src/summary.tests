@@ -1,3 +1,4 @@
+import ./building { Direction }
 import ./report { judged, not_converged, sealed }
 
 // The cases are named 0, 1 and so on.
@@ -30,4 +31,8 @@ test "only an exact tie goes to the earlier case" {
   first = judged(3.0, :forward)
   expect summary_of([first, judged(-3.0, :backward)]).worst["door"].case == "0"
   expect summary_of([first, judged(2.99999999999, :forward)]).worst["door"].case == "1"
+}
+
+test "a drop of zero has no minus sign, whichever direction is required" {
+  expect summary_of([judged(0.0, each(Direction.all))]).worst["door"].drop.bits() == 0
 }
