@@ -27,7 +27,7 @@ pub type Report {
 
   // Nor is one in which air runs the wrong way through a door, or stands still in it.
   claim if @verdict is :passed and @solution is some(solution) {
-    every flow in solution.flows { not is_unsafe(flow) }
+    every flow in solution.flows { not is_surely_reversed_or_stagnant(flow) }
   }
 
   // It passes exactly when every required flow runs its way by more than the tolerance, and no
@@ -44,66 +44,6 @@ pub type Report {
 
 pub Report is Json
 
-spec fn is_unsafe(flow: Flow) -> Bool {
-  (flow.required == :forward and flow.rate <= 0) or (flow.required == :backward and flow.rate >= 0)
-}
-
-spec fn running_the_wrong_way(solution: Solution) -> List<Name> {
-  solution.flows
-    .filter(
-      flow => (flow.required == :forward and flow.rate < -solution.tolerance)
-        or (flow.required == :backward and flow.rate > solution.tolerance)
-    )
-    .map(flow => flow.name)
-}
-
-spec fn standing_still(solution: Solution) -> List<Name> {
-  solution.flows
-    .filter(
-      flow => flow.required is not none and -solution.tolerance <= flow.rate <= solution.tolerance
-    )
-    .map(flow => flow.name)
-}
-
-spec fn holding_too_little(building: Building, solution: Solution, imbalance: F64) -> List<Name> {
-  range_list(0, building.parts.openings.size).filter_map(i => {
-    opening = building.parts.openings[i]
-    if falls_short(opening, solution.flows.get(i), imbalance) { opening.name } else { none }
-  })
-}
-
-spec fn falls_short(opening: Opening, flow: Flow?, imbalance: F64) -> Bool {
-  opening.min_drop is some(least)
-    and not opening.is_open
-    and not (flow?.rate is some(rate)
-      and (if opening.required == :backward { -F64(rate) } else { F64(rate) }) - imbalance
-        >= law.of_opening(opening).flow(0.999 * least))
-}
-
-// Every leak and every shut door passes the air that it would at 99.9% of its min_drop, even if its
-// rate is too high by all of the imbalance.
-spec fn holds_every_min_drop(building: Building, solution: Solution, imbalance: F64) -> Bool {
-  every i, opening in building.parts.openings {
-    if opening.min_drop is some(least)
-        and (opening.open_coefficient is none or not opening.is_open) {
-      needed = law.Law.power(opening.coefficient, opening.exponent).flow(0.999 * least)
-      solution.flows.get(i) is some(flow)
-        and ((opening.required == :forward and F64(flow.rate) - imbalance >= needed)
-          or (opening.required == :backward and -F64(flow.rate) - imbalance >= needed))
-    }
-  }
-}
-
-// A report doesn't hold its building, so this can't be among the claims on its type.
-pub spec fn is_judged_on(report: Report, building: Building) -> Bool {
-  if report.solution is some(solution) {
-    report.weak == holding_too_little(building, solution, report.imbalance)
-      and if report.verdict is :passed {
-        holds_every_min_drop(building, solution, report.imbalance)
-      }
-  }
-}
-
 pub fn not_converged(imbalance: F64) -> Report { Report { imbalance, verdict: :not_converged } }
 
 pub fn sealed(take rooms: List<Name>, imbalance: F64) -> Report {
@@ -114,12 +54,13 @@ pub fn judge(building: Building, take solution: Solution, imbalance: F64) -> Rep
   proved require covers(solution, building)
 
   claim identical(result.solution, some(old solution)) and identical(result.imbalance, imbalance)
-  claim result.reversed == running_the_wrong_way(old solution)
-  claim result.stagnant == standing_still(old solution)
-  claim result.weak == holding_too_little(building, old solution, imbalance)
+  claim result.reversed == reversed_names(old solution)
+  claim result.stagnant == stagnant_names(old solution)
+  claim result.weak == weak_names(building, old solution, imbalance)
   claim (result.verdict is :passed)
     == (result.weak is some([]) and every flow in (old solution).flows {
-      course_of(flow, (old solution).tolerance) is :allowed
+      tolerance = (old solution).tolerance
+      not counts_as_reversed(flow, tolerance) and not counts_as_stagnant(flow, tolerance)
     })
 
   claim if result.verdict is :passed { holds_every_min_drop(building, old solution, imbalance) }
@@ -128,7 +69,7 @@ pub fn judge(building: Building, take solution: Solution, imbalance: F64) -> Rep
   claim result.reversed is some(reversed)
     and result.stagnant is some(stagnant)
     and every flow in (old solution).flows {
-      if is_unsafe(flow) { reversed.has(flow.name) or stagnant.has(flow.name) }
+      if is_surely_reversed_or_stagnant(flow) { reversed.has(flow.name) or stagnant.has(flow.name) }
     }
 
   (reversed, stagnant) = (names_of(solution, :reversed), names_of(solution, :stagnant))
@@ -152,7 +93,7 @@ fn weak_openings(building: Building, solution: Solution, imbalance: F64) -> List
 
 // This goes by the rate, since that's off by at most the imbalance. A pressure has no such limit.
 fn is_weak(opening: Opening, flow: Flow, imbalance: F64) -> Bool {
-  claim result == falls_short(opening, flow, imbalance)
+  claim result == counts_as_weak(opening, flow, imbalance)
 
   min_drop = opening.min_drop else return false
   if opening.is_open { return false }  // An open door is excused from its min_drop.
@@ -173,13 +114,74 @@ type Course = allowed | reversed | stagnant
 
 // A rate may be off by as much as the tolerance, so a smaller one could really run either way.
 fn course_of(flow: Flow, tolerance: Tolerance) -> Course {
-  claim (result is :reversed)
-    == ((flow.required == :forward and flow.rate < -tolerance)
-      or (flow.required == :backward and flow.rate > tolerance))
-  claim (result is :stagnant)
-    == (flow.required is not none and -tolerance <= flow.rate <= tolerance)
+  claim (result is :reversed) == counts_as_reversed(flow, tolerance)
+  claim (result is :stagnant) == counts_as_stagnant(flow, tolerance)
 
   required = flow.required else return :allowed
   rate = required.measure(flow.rate)
   if rate > tolerance { :allowed } else if rate < -tolerance { :reversed } else { :stagnant }
+}
+
+// The rest of this file defines the terms that the claims above use. They spell out each direction,
+// so that a slip in `Direction.measure` can't change them too.
+
+spec fn counts_as_reversed(flow: Flow, tolerance: Tolerance) -> Bool {
+  (flow.required == :forward and flow.rate < -tolerance)
+    or (flow.required == :backward and flow.rate > tolerance)
+}
+
+spec fn counts_as_stagnant(flow: Flow, tolerance: Tolerance) -> Bool {
+  flow.required is not none and -tolerance <= flow.rate <= tolerance
+}
+
+spec fn counts_as_weak(opening: Opening, flow: Flow?, imbalance: F64) -> Bool {
+  opening.min_drop is some(least)
+    and not opening.is_open
+    and not (flow?.rate is some(rate)
+      and (if opening.required == :backward { -F64(rate) } else { F64(rate) }) - imbalance
+        >= law.of_opening(opening).flow(0.999 * least))
+}
+
+spec fn reversed_names(solution: Solution) -> List<Name> {
+  solution.flows.filter(flow => counts_as_reversed(flow, solution.tolerance)).map(flow => flow.name)
+}
+
+spec fn stagnant_names(solution: Solution) -> List<Name> {
+  solution.flows.filter(flow => counts_as_stagnant(flow, solution.tolerance)).map(flow => flow.name)
+}
+
+spec fn weak_names(building: Building, solution: Solution, imbalance: F64) -> List<Name> {
+  range_list(0, building.parts.openings.size).filter_map(i => {
+    opening = building.parts.openings[i]
+    if counts_as_weak(opening, solution.flows.get(i), imbalance) { opening.name } else { none }
+  })
+}
+
+// No air runs the required way, so it's one or the other whatever the tolerance is.
+spec fn is_surely_reversed_or_stagnant(flow: Flow) -> Bool {
+  (flow.required == :forward and flow.rate <= 0) or (flow.required == :backward and flow.rate >= 0)
+}
+
+// Every leak and every shut door passes the air that it would at 99.9% of its min_drop, even if its
+// rate is too high by all of the imbalance.
+spec fn holds_every_min_drop(building: Building, solution: Solution, imbalance: F64) -> Bool {
+  every i, opening in building.parts.openings {
+    if opening.min_drop is some(least)
+        and (opening.open_coefficient is none or not opening.is_open) {
+      needed = law.Law.power(opening.coefficient, opening.exponent).flow(0.999 * least)
+      solution.flows.get(i) is some(flow)
+        and ((opening.required == :forward and F64(flow.rate) - imbalance >= needed)
+          or (opening.required == :backward and -F64(flow.rate) - imbalance >= needed))
+    }
+  }
+}
+
+// A report doesn't hold its building, so this can't be among the claims on its type.
+pub spec fn is_judged_on(report: Report, building: Building) -> Bool {
+  if report.solution is some(solution) {
+    report.weak == weak_names(building, solution, report.imbalance)
+      and if report.verdict is :passed {
+        holds_every_min_drop(building, solution, report.imbalance)
+      }
+  }
 }
