@@ -1,22 +1,53 @@
 # Laboratory airflow scenarios
 
-A TCP server for ventilation engineers' tools. Describe a building's rooms, fans and leaks, fork it
-with a door open or a fan stopped, and solve the forks at the same time. The server streams its
-progress, returns every pressure and flow, and lists the doors where air would run the wrong way or
-that hold too little pressure. A study tries every fan stopped and every door open in one request, and
-finds each door's worst case.
+This is a TCP server for ventilation engineers, who need air to keep flowing from corridors into
+laboratories even when a door opens or a fan stops. An engineer's tool describes a building's rooms,
+fans and openings, and the server finds the pressures at which the airflows balance. It then lists
+each door where the air would be *reversed* or *stagnant*, and each that's *weak*, which means that it
+may hold too little pressure.
+
+The server holds each building as a named *scenario*, and a *fork* is a copy of one with small changes.
+A *solve* returns every pressure and flow in one scenario. A *study* tries each fan stopped and each
+door open in turn, and finds each door's worst case. Solves and studies are both called *jobs*.
+
+## Finding a door's worst case
+Build the server and start it. It prints `listening on 127.0.0.1:7400`, and runs until you press Ctrl-C.
 
     stet build
     tmp/main --listen 127.0.0.1:7400
 
-demo.jsonl solves a corridor and a laboratory, and then a fork whose exhaust has stopped. In bash:
+The file demo.jsonl has four requests. The first creates the scenario `base`, which has a corridor, a
+laboratory, two leaks and three fans. Air has to flow through its door into the laboratory, and that
+door has to hold 10 Pa while it's shut:
 
-    exec 3<>/dev/tcp/127.0.0.1/7400; cat demo.jsonl >&3; timeout 1 cat <&3
+    {"name":"door","from":"corridor","to":"lab","coefficient":20,"open_coefficient":1500,"required":"forward","min_drop":10}
 
-Among the replies, shortened here, are:
+The second request studies that scenario. The last two fork it, and solve the fork:
 
-    {"type":"progress","id":2,"iteration":0,"imbalance":310}
-    {"type":"result","id":2,"scenario":"base",…,"verdict":"passed","reversed":[],…}
+    {"id":2,"op":"study","scenario":"base"}
+    {"id":3,"op":"fork","scenario":"outage","parent":"base","changes":[{"stop":"exhaust"},{"open":"door"}]}
+    {"id":4,"op":"solve","scenario":"outage"}
+
+To send them and print the study's replies, run this in bash, in another terminal in the same folder:
+
+    exec 3<>/dev/tcp/127.0.0.1/7400; cat demo.jsonl >&3; timeout 1 cat <&3 > tmp/replies.jsonl
+    grep '"id":2' tmp/replies.jsonl
+
+There's a reply for each case, and then one for the whole study:
+
+    {"type":"case","id":2,"number":1,"total":5,"name":"as is","verdict":"passed","reversed":[],"stagnant":[],"weak":[]}
+    {"type":"case","id":2,"number":2,"total":5,"name":"stop corridor-supply","verdict":"passed","reversed":[],"stagnant":[],"weak":[]}
+    {"type":"case","id":2,"number":3,"total":5,"name":"stop lab-supply","verdict":"passed","reversed":[],"stagnant":[],"weak":[]}
+    {"type":"case","id":2,"number":4,"total":5,"name":"stop exhaust","verdict":"failed","reversed":["door"],"stagnant":[],"weak":["door"]}
+    {"type":"case","id":2,"number":5,"total":5,"name":"open door","verdict":"passed","reversed":[],"stagnant":[],"weak":[]}
+    {"type":"study","id":2,"scenario":"base","revision":1,"verdict":"failed","counts":{"passed":4,"failed":1,"not_converged":0,"sealed":0},"worst":[{"name":"door","case":"stop exhaust","rate":-213.99987443836,"drop":-114.4898656490848}]}
+
+The study failed, and `worst` says that the door's worst case is `stop exhaust`. Its `rate` and `drop`
+are negative, so 214 L/s would flow out of the laboratory, which would be 114 Pa above the corridor.
+
+The fork's solve has the id 4. Its first and last replies in the same file, shortened here, are:
+
+    {"type":"progress","id":4,"iteration":0,"imbalance":490}
     {"type":"result","id":4,"scenario":"outage",…,"verdict":"failed","reversed":["door"],…}
 
 Scenarios belong to the connection that made them, and end with it. There's no sign-in and no

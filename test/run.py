@@ -4,10 +4,12 @@
 It checks every result from the README's definitions, with none of the server's code.
 """
 import json
+import re
 import socket
 import sys
 import time
 from concurrent.futures import ThreadPoolExecutor
+from pathlib import Path
 
 sys.dont_write_bytecode = True
 import harness
@@ -68,6 +70,18 @@ def sweep(floors):
         assert (result["started_from"], result["reversed"]) == ("base", [f"door-0-{i}"])
         check(result, client.call("describe", scenario=f"fork-{i}")["building"])
     assert client.call("solve", scenario="base")["solution"] == base["solution"]
+
+
+def the_example_in_the_readme():
+    client, project = Client(), Path(__file__).resolve().parent.parent
+    client.socket.sendall((project / "demo.jsonl").read_bytes())
+    client.socket.shutdown(socket.SHUT_WR)
+    replies = client.lines.read().decode().splitlines()
+    shown = re.findall(r'^    (\{"type".*)', (project / "README.md").read_text("utf-8"), re.MULTILINE)
+    assert shown
+    for line in shown:
+        pattern = ".*".join(map(re.escape, line.split("…")))
+        assert any(re.fullmatch(pattern, reply) for reply in replies), line
 
 
 def the_largest_building_and_its_forks():
@@ -297,6 +311,7 @@ def studies_of_the_largest_building_carry_on_when_memory_fills():
 
 if __name__ == "__main__":
     run([
+        the_example_in_the_readme,
         the_largest_building_and_its_forks,
         the_largest_building_at_the_finest_tolerance,
         the_largest_building_with_a_min_drop_on_every_opening,
