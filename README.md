@@ -167,23 +167,36 @@ wrong way. An exact tie goes to the earlier case. The least rate needn't come wi
 look for weak openings in the `case` replies. A sealed case adds nothing to `worst`, and nor does one
 that didn't converge, so an `incomplete` study may hide a reversed door.
 
-A study counts as one unfinished solve, and is of the scenario at the time of the request. It makes no
+A study counts as one unfinished job, and is of the scenario at the time of the request. It makes no
 scenario, uses no revision and keeps no solution. It solves one case at a time, and waits for a client
 that's slow to read.
 
 ## Limits
-A building has up to 5,000 rooms, and 20,000 openings and fans. A name has 64 bytes, a line 16 MiB,
-and a request 1,000 changes. A connection holds 10,000 scenarios, with 2,000,000 rooms, openings and
-fans between them, and 100 unfinished solves, of which up to eight run at once. The largest building solves
-in under a second if it's laid out in floors, and in about ten if its rooms are joined at random.
-
-A study lists up to 1,000 cases, each with up to 1,000 changes. The default cases aren't limited. A
-corridor of 300 laboratories has 901, which take about half a second. The largest building has
-thousands, which take minutes if it's laid out in floors, and can take days if it isn't. A study keeps
-its place among the eight until it ends.
+### Sizes
+| What | At most |
+|-|-|
+| A name | 64 bytes |
+| A line | 16 MiB |
+| A building | 5,000 rooms, and 20,000 openings and fans |
+| The changes in a request, or in one case | 1,000 |
+| The cases that a study lists | 1,000, besides `as is`. The default cases aren't limited |
+| A connection's scenarios | 10,000, with 2,000,000 rooms, openings and fans between them |
+| A connection's unfinished jobs | 100, of which up to eight run at once |
 
 A rate has 11 places. A building that needs one of over 92,000,000 L/s ends as `not_converged`.
 
+### Speed
+The largest building solves in under a second if it's laid out in floors, and in about ten if its rooms
+are joined at random.
+
+A corridor of 300 laboratories has 901 default cases, which take about half a second. The largest
+building has thousands, which take minutes if it's laid out in floors, and can take days if it isn't.
+A study keeps its place among the eight running jobs until it ends.
+
+Clients have no shares of the processor, so many heavy studies slow the others. On four cores, 48 of the
+heaviest held up another client's small solve for 13 seconds.
+
+### Memory
 The server may use all of its machine's or container's memory, or what `STET_MEMORY` gives it, as in
 `STET_MEMORY=2G`. It needs at least 256 MB, and a connection at the limits above can hold 500 MB or
 more. It answers `full` once scenarios and unfinished studies' lists of cases come within 128 MB of 70%
@@ -191,7 +204,7 @@ of its memory.
 
 Each running study has memory set aside for it, up to about 64 MB for the largest building. Where a
 connection's studies have over 64 MB between them, it gets `full` that much sooner. One study can
-always run, and others wait their turn until there's room. So a client that's alone on the server can
+always run, and others wait their turn until there's enough. So a client that's alone on the server can
 queue any studies within these limits, and each one either runs or is refused with `full`.
 
 Clients have no shares of that memory, so one can get the others refused with `full`. What's kept
@@ -199,19 +212,27 @@ free for work is shared too. On a small or nearly full server, many large reques
 or several clients' large studies, can get a connection reset, even one that asked for little, and its
 scenarios are then lost.
 
-Nor do clients have shares of the processor, so many heavy studies slow the others. On four cores, 48
-of the heaviest held up another client's small solve for 13 seconds.
-
+### Connections
 The number of connections depends on the memory. There's one for each 32 MB, which is 8 with 256 MB, 16
 with 512 MB, 32 with 1 GB and 64 with 2 GB, up to three quarters of the limit on open files. The next
-client gets the `goodbye` `full`, even if the others are idle.
+client gets the `goodbye` `full`, even if the others are idle. But a connection that hasn't sent its
+first request may be closed to let a new client in.
 
-A client is dropped as `idle` after a minute of silence, or eight hours if it holds a scenario, but not
-while a solve or a study is unfinished. Silence counts from its last input, or from the last reply of
-its latest solve or study, whichever is later. A pause partway through a line always has just a minute.
+### Timeouts
+A client that's silent for too long is dropped as `idle`. The first row that fits it says how long.
+
+| The client | May be silent for |
+|-|-|
+| Is partway through a line | A minute |
+| Has an unfinished job | Any time |
+| Holds a scenario | Eight hours |
+| Holds none | A minute |
+
+Between lines, silence counts from its last input, or from the last reply of its latest job, whichever
+is later. Partway through a line, only its input counts.
 
 Once the network's buffers are full, replies may go unread for a minute. Then the client is dropped,
-even if it was only paused, and loses its scenarios and its unfinished work. One that sends over
+even if it was only paused, and loses its scenarios and its unfinished jobs. One that sends over
 32 MiB before it reads can hang until that happens.
 
 ## How sure it is
