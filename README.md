@@ -237,6 +237,8 @@ even if it was only paused, and loses its scenarios and its unfinished jobs. One
 
 ## How sure it is
 ### Proved
+`stet prove --thorough` proves these for every input.
+
 About a result:
 - It says `passed` or `failed` only if it has a solution, and `not_converged` only once it has used
   all of its iterations. It never uses more.
@@ -251,9 +253,7 @@ About a result:
 - It never passes while a shut door's or a leak's rate, less the result's `imbalance`, is under what the
   server's flow law gives at 99.9% of its `min_drop`. Nor does a study's case. It has `weak` exactly
   when it passed or failed.
-- Setting a `min_drop` should change no pressure and no flow. What's proved is that the opening passes
-  the same air at the same drop. The rest is only tested, on drawn buildings and drawn sequences of
-  requests.
+- An opening passes the same air at the same drop, whatever its `min_drop` is.
 
 About a study:
 - It's `passed` exactly when all of its cases passed, and so converged, and `failed` exactly when one
@@ -266,7 +266,7 @@ About a study:
 - It alters no scenario, when it's accepted or as its replies are made.
 
 About a request, from when it has been parsed until its reply has been made:
-- One that's refused changes no scenario, and starts or cancels no solve. A study with a bad change
+- One that's refused changes no scenario, and starts or cancels no job. A study with a bad change
   is accepted at this stage, and then refused by its job.
 - Creating, forking or changing a scenario leaves every other one as it was. Releasing one gives its
   forks their new parent, and leaves them all else, including their solutions.
@@ -276,51 +276,63 @@ About a request, from when it has been parsed until its reply has been made:
   replies unaltered, under that request's id, and the result names the revision that was solved.
 - A solution is kept only by the scenario that was solved, and exactly when that hasn't been changed
   or released since.
-- A cancel ends the solve that it names and no other, and drops its unsent progress and result.
+- A cancel ends the job that it names and no other, and drops its unsent replies.
 - `describe`, `release` and `cancel` are refused only if their id is in use or what they name isn't
   there.
 
-### Where the proofs stop
-- The pressures aren't proved or checked, and the tolerance limits the error only in the flows.
-- That a door which passes really holds its `min_drop` is only tested. It rests on the flow law and the
-  `imbalance`, which aren't proved, and is as exact as a rate's 11 places.
-- Each stage is proved by itself: accepting a request, queuing its job, solving or studying, and making
-  the replies. It's only tested that a worker runs the job that it took from the queue, that a study
-  is given that job's building and cases, and that every job comes to an end.
-- Reading and writing JSON, including a request's id and defaults, and sending the replies are only
-  tested.
-- It's only tested that each change is made and does what it says, whether in a `fork`, a `change` or
-  a study's case, listed or default.
-- That a valid `create`, `fork`, `change`, `solve` or `study` is accepted is only tested.
-- In a study, these are only tested: the cases' names, the default cases' order, where each case
-  starts, the verdict and lists in each `case` reply, the refusal of a bad case, and the drops, order
-  and ties in `worst`.
-- The solver's arithmetic isn't proved. A fault there can't yield flows that don't balance, but it
-  could yield balanced flows that are wrong, or call a sound building `sealed` or `not_converged`.
-- The server isn't proved free of panics. One in a solve ends it with `stopped`, and one elsewhere
-  in a connection closes that connection.
-
 ### Only tested
-- On drawn buildings, against plain versions of the rules: what each change does, that the solver
-  converges, even at the finest tolerance, that its flows obey the laws above, and which sealed rooms
-  are named. Also that a study gives what a fork and a solve for each case would.
-- On drawn buildings whose real pressures are known, at several tolerances and from several starts:
-  that an opening which really holds under 99.9% of its `min_drop` is always weak, and that one which
-  holds all of it isn't at the finest tolerance.
-- On drawn sequences of requests, against a plain model of a connection: each reply, where a solve
-  starts, and that two clients at once never see each other's scenarios.
-- With a slow client: that a request doesn't wait behind a long line of results, and that a
-  study waits for the client without holding up its solves.
-- On the built server, with 256 MB to 1 GB: that a lone client keeps its connection as it queues more
-  studies than fit. The memory that a study needs was measured, and isn't a proved bound.
-- By examples: which buildings are valid, the limits, the timeouts, a shutdown, a solve that panics
-  and a shortage of memory.
+Everything else is only tested, by `stet test --thorough --scripts`. Many tests draw buildings or
+requests at random, and compare the answers with a plain version of the rules.
+
+- **The solver.** A fault in its arithmetic can't yield flows that don't balance, but it could yield
+  balanced flows that are wrong, or call a sound building `sealed` or `not_converged`. The server
+  doesn't check the pressures, and the tolerance limits the error only in the flows. Drawn buildings
+  test that it converges, even at the finest tolerance, that its flows obey the laws above, and which
+  sealed rooms are named.
+- **That a door which passes really holds its `min_drop`.** This rests on the flow law and the
+  `imbalance`, and is as exact as a rate's 11 places. It's tested on drawn buildings whose real pressures
+  are known, at several tolerances and from several starts. There, an opening that really holds under
+  99.9% of its `min_drop` is always weak, and one that holds all of it isn't at the finest tolerance.
+- **That setting a `min_drop` changes no pressure and no flow.** This is tested on drawn buildings and
+  drawn sequences of requests.
+- **Changes.** Drawn buildings test that each change is made and does what it says, whether in a `fork`,
+  a `change` or a study's case, listed or default.
+- **The details of a study.** These are the cases' names, the default cases' order, where each case
+  starts, the verdict and lists in each `case` reply, the refusal of a bad case, and the drops, order
+  and ties in `worst`. Drawn studies are compared with a fork and a solve for each case.
+- **How the stages join up.** Accepting a request, queuing its job, solving or studying, and making the
+  replies are each proved by themselves. It's left to tests that a valid `create`, `fork`, `change`,
+  `solve` or `study` is accepted, that a worker runs the job that it took from the queue, that a study is
+  given that job's building and cases, and that every job comes to an end. Drawn sequences of requests
+  test each reply, where a solve starts, and that two clients at once never see each other's scenarios.
+- **Reading and sending.** This covers the JSON, including a request's id and defaults. Tests with a slow
+  client show that a request doesn't wait behind a long line of results, and that a study waits for the
+  client without holding up its solves.
+- **Memory.** The memory that a study needs was measured, and isn't a proved bound. The built server is
+  tested when it's short of memory. With 256 MB to 1 GB, a lone client has to keep its connection as it
+  queues more studies than fit.
+- **Panics.** The server isn't proved free of them. One in a job ends it with `stopped`, which is tested,
+  and one elsewhere in a connection closes that connection.
+- **The other rules.** Examples test which buildings are valid, the limits, the timeouts and a shutdown.
 
 ## The code
-In src/, talk.stet handles a connection, protocol.stet has its messages, session.stet carries them
-out and jobs.stet runs its solves, as memory.stet allows. workspace.stet holds the scenarios, which are made of
-building.stet and changes.stet. solve.stet steps solver.stet, which uses law.stet and linear.stet,
-until solution.stet accepts an answer for report.stet to judge. study.stet solves each of cases.stet's
-cases, and summary.stet adds them up. model.tests and study_model.tests are the plain models, and
-the scripts in test/ drive the built server at its limits. slow/overload.py is too slow for the gate,
-so run it after a change that affects memory.
+A request goes through the modules in src/ in about this order.
+
+| Modules | What they do |
+|-|-|
+| main, talk, idle | They accept a connection, read its lines, send its replies, and drop it if it's silent |
+| protocol, refusal | They define the messages and the errors |
+| session | It carries out each request, and turns each job's news into a reply |
+| workspace, building, changes | They hold the scenarios, and check and change their buildings |
+| jobs, memory | They queue and run the jobs, and decide when a request gets `full` or a study waits for memory |
+| study, cases, summary | They solve each of a study's cases, and add them up |
+| solve, solver, law, linear | They adjust the pressures, a step at a time |
+| solution, report | They check that an answer balances, and give its verdict |
+
+A module's tests are in the .tests file beside it, and those of the whole server are in src/scenes/, by
+topic. samples.tests has the buildings that they share, and model.tests and study_model.tests are the
+plain versions of a connection and of a study.
+
+test/run.py and test/queued_studies.py drive the built server at its limits, with the help of
+harness.py and buildings.py. slow/overload.py takes about ten minutes, so `stet test` leaves it out. Run
+it after a change that affects memory.
