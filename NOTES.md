@@ -1,5 +1,11 @@
 # Notes
 
+## Open questions about the spec
+- Does rule 11 cover a client that doesn't read while it sends a long study? On a nearly full server,
+  such a client now and then hangs and is dropped, which slow/overload.py can show. The likely cause is
+  that the listener stops reading ahead when memory is short. Keeping more free would bring `full`
+  sooner, so for now README.md warns of it.
+
 ## Rules that must always hold
 1. A scenario that hasn't converged is never reported as passing.
 2. In a solved scenario, the air entering each room matches the air leaving it, within the

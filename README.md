@@ -204,8 +204,9 @@ of its memory.
 
 Each running study has memory set aside for it, up to about 64 MB for the largest building. Where a
 connection's studies have over 64 MB between them, it gets `full` that much sooner. One study can
-always run, and others wait their turn until there's enough. So a client that's alone on the server can
-queue any studies within these limits, and each one either runs or is refused with `full`.
+always run, and others wait their turn until there's enough. So a client that's alone on the server, and
+that reads as it sends, can queue any studies within these limits. Each one either runs or is refused
+with `full`.
 
 Clients have no shares of that memory, so one can get the others refused with `full`. What's kept
 free for work is shared too. On a small or nearly full server, many large requests or solves at once,
@@ -233,7 +234,8 @@ is later. Partway through a line, only its input counts.
 
 Once the network's buffers are full, replies may go unread for a minute. Then the client is dropped,
 even if it was only paused, and loses its scenarios and its unfinished jobs. One that sends over
-32 MiB before it reads can hang until that happens.
+32 MiB before it reads can hang until that happens. On a nearly full server, even one long line can
+hang in that way, so read replies as you send.
 
 ## How sure it is
 ### Proved
